@@ -1,0 +1,21 @@
+# Notes
+
+## Open questions
+- **Does "however it is turned" include turning the goal over?** The count is made right on both
+  readings: the answer makes the goal exactly as it's drawn, apart from turning and shifting it, and
+  its mirror image can't be made in fewer moves either.
+- **How many is a handful?** It's taken as 4 to 10. Three coins have no surprising puzzle, and each
+  count needs its own hand-drawn shapes.
+
+## Rules that always hold
+1. A move slides one coin, and the rest stay where they are.
+2. Every moved coin ends up touching at least two others.
+3. No coin squeezes through a gap narrower than itself, or bumps another on its way.
+4. Following the answer turns the card's start into the card's goal.
+5. Nobody can beat the printed move count, wherever the goal ends up and however it's turned.
+6. Both shapes are recognizable, and surprisingly many moves apart.
+7. The same coin count and seed make the same cards.
+
+## Other rules
+- A coin may pass through a gap that's exactly as wide as itself.
+- The coins may split into separate groups between moves.
