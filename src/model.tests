@@ -1,0 +1,51 @@
+// A slow, plain model of the puzzle, written from the spec's words. It measures gaps between coins,
+// and shares only the Cell record with the program.
+import ./grid { Cell }
+
+// Generated coins are kept close together, so that they get in each other's way.
+pub type Near = Int where 0 <= it <= 4
+pub type Scatter = List<(Near, Near)> where 1 <= it.size <= 10
+
+pub fn coins_of(scatter: [(Near, Near)]) -> List<Cell> {
+  Set.of(scatter.map(((q, r)) => Cell { q, r })).keys()
+}
+
+fn distance_squared(a: Cell, b: Cell) -> Int {
+  (q, r) = (a.q - b.q, a.r - b.r)
+  q * q + q * r + r * r
+}
+
+// Whether a step passes between two coins whose centers are less than two widths apart.
+fn squeezes(others: [Cell], from: Cell, to: Cell) -> Bool {
+  others.any(a => others.any(b => {
+    a.q + b.q == from.q + to.q and a.r + b.r == from.r + to.r and distance_squared(a, b) < 4
+  }))
+}
+
+// Where a coin may stop. It's free to wander three cells beyond all the coins.
+pub fn stops(coins: [Cell], coin: Cell) -> List<Cell> {
+  others = coins.filter(other => other != coin)
+  var seen = Set.of([coin]), done = 0
+  while done < seen.size {
+    from = copy seen.key_at(done)
+    done += 1
+    for q in from.q - 1..=from.q + 1 {
+      for r in from.r - 1..=from.r + 1 {
+        to = Cell { q, r }
+        if distance_squared(from, to) != 1 or others.has(to) or seen.has(to) { continue }
+        if is_on_table(coins, to) and not squeezes(others, from, to) { seen.add(to) }
+      }
+    }
+  }
+
+  seen.keys().filter(cell => {
+    cell != coin and others.count(other => distance_squared(other, cell) == 1) >= 2
+  })
+}
+
+fn is_on_table(coins: [Cell], cell: Cell) -> Bool {
+  coins.any(coin => coin.q - 3 <= cell.q)
+    and coins.any(coin => cell.q <= coin.q + 3)
+    and coins.any(coin => coin.r - 3 <= cell.r)
+    and coins.any(coin => cell.r <= coin.r + 3)
+}

@@ -1,0 +1,28 @@
+import ./model
+
+test "finds exactly the model's moves, each along a legal path" (scatter: model.Scatter) {
+  coins = model.coins_of(scatter)
+  expected = Set.of(coins.flat_map(coin => model.stops(coins, coin).map(stop => (coin, stop))))
+  var visited = Set<(Cell, Cell)>()
+  for_each(coins, (index, stop) => { visited.add((coins[index], stop)) })
+  expect visited == expected
+
+  found = with_paths(coins)
+  expect Set.of(found.map(move => (move.from(), move.to()))) == expected
+  expect found.all(move => move.play(coins) is not none)
+}
+
+test "a coin can't leave or enter a ring that has only one coin missing" {
+  trapped = grid.from_picture([" o o", "o o", " o o"])
+  center = trapped[3]
+  expect with_paths(trapped).all(move => move.from() != center)
+
+  shut_out = grid.from_picture([" o o", "o     o", " o o"])
+  from_outside = with_paths(shut_out).filter(move => move.from() == shut_out[3])
+  expect from_outside.size == 5 and from_outside.all(move => move.to() != center)
+}
+
+test "a coin crosses open table to reach two others" {
+  found = with_paths([Cell(0, 0), Cell(12, 9), Cell(14, 9)])
+  expect found.map(move => (move.from(), move.to())) == [(Cell(0, 0), Cell(13, 9))]
+}
