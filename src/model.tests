@@ -49,3 +49,26 @@ fn is_on_table(coins: [Cell], cell: Cell) -> Bool {
     and coins.any(coin => coin.r - 3 <= cell.r)
     and coins.any(coin => cell.r <= coin.r + 3)
 }
+
+// The arrangements that take 0, 1, 2 and so on moves. Each is kept where it lies on the table, so
+// the model needs no symmetries.
+pub fn layers(start: [Cell], max_moves: Int) -> List<List<List<Cell>>> {
+  var seen = Set.of([in_order(start)]), found: List<List<List<Cell>>> = [[in_order(start)]]
+  for moves in 0..max_moves {
+    var layer = List<List<Cell>>()
+    for coins in found[moves] {
+      for coin in coins {
+        for stop in stops(coins, coin) {
+          after = in_order(coins.map(cell => if cell == coin { stop } else { cell }))
+          if seen.add(after) { layer.push(after) }
+        }
+      }
+    }
+
+    found.push(layer)
+  }
+
+  found
+}
+
+fn in_order(coins: [Cell]) -> List<Cell> { coins.sorted_by(coin => (coin.r, coin.q)) }

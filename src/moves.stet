@@ -59,3 +59,8 @@ pub fn Move.play(self, coins: [Cell]) -> List<Cell>? {
 
   others + [@to()]
 }
+
+// Plays a move that's known to be legal.
+pub fn Move.after(self, coins: [Cell]) -> List<Cell> {
+  @play(coins) else panic("a move breaks the rules")
+}
