@@ -1,0 +1,24 @@
+// The recognizable shapes. They're drawn in shapes.txt, side by side under their names.
+import ./grid { Cell }
+import ./patterns { max_coins }
+
+pub const min_coins = 4
+
+pub type CoinCount = Int where min_coins <= it <= max_coins
+
+pub data Shape { name: Text, coins: List<Cell> }
+
+const gallery: Str = embed "shapes.txt"
+const all: List<Shape> = gallery.split_text("\n\n").list().flat_map(shelf => read_shelf(shelf))
+
+fn read_shelf(shelf: Str) -> List<Shape> {
+  lines = shelf.lines().map(line => line.split('|').list())
+  List.filled_by(lines[0].size, column => Shape {
+    name: lines[0][column].trim(),
+    coins: grid.from_picture(lines[1..].map(line => line[column])),
+  })
+}
+
+pub fn with_coins(count: CoinCount) -> List<Shape> {
+  all.filter(shape => shape.coins.size == count)
+}

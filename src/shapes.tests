@@ -1,0 +1,21 @@
+import ./patterns { Pattern }
+
+expect all[1] == Shape { name: "Boot", coins: [Cell(2, 0), Cell(0, 1), Cell(1, 1), Cell(2, 1)] }
+
+test "no two shapes of one size share a name or a pattern" {
+  shapes = with_coins(each(4..=10))
+  expect shapes.size >= 7
+  expect Set.of(shapes.map(shape => shape.name)).size == shapes.size
+  expect Set.of(shapes.map(shape => Pattern.of(shape.coins))).size == shapes.size
+}
+
+test "each shape is in one piece, and has a size that can be asked for" {
+  for shape in all {
+    var joined = copy shape.coins[..1]
+    for _ in shape.coins {
+      joined = shape.coins.filter(coin => joined.any(other => coin == other or coin.touches(other)))
+    }
+
+    expect joined == shape.coins and 4 <= joined.size <= 10
+  }
+}
