@@ -1,0 +1,95 @@
+// Picks pairs of shapes that are surprisingly many moves apart.
+import cores
+import random
+import ./grid { Cell }
+import ./moves { Move }
+import ./patterns { Pattern }
+import ./search
+import ./shapes { CoinCount, Shape }
+
+pub const per_sheet = 4
+
+// An answer card has room for this many moves, and the finished shape.
+pub const max_moves = 8
+
+const min_surprise = 2
+
+// How many arrangements have their moves tried, from each start. This is a count and not a time, so
+// that a seed makes the same puzzles on any machine.
+const search_budget = 100_000
+
+pub type Puzzle {
+  pub readonly start: Shape,
+  pub readonly goal: Shape,
+  pub readonly answer: List<Move>,
+}
+  claim solves(@answer, @start.coins, @goal.coins)
+
+// Whether each move is legal in its turn, and together they make the goal.
+fn solves(answer: [Move], start: [Cell], goal: [Cell]) -> Bool {
+  var coins = copy start
+  for move in answer { coins = move.play(coins) else return false }
+  grid.is_same_shape(coins, goal)
+}
+
+// The search stops at the goal or its mirror image, whichever is nearer. The card shows that one.
+fn Puzzle.new(start: Shape, goal: Shape, take answer: List<Move>) -> Puzzle {
+  for coins in [goal.coins, grid.mirror_image(goal.coins)] {
+    if solves(answer, start.coins, coins) {
+      return Puzzle { start, goal: Shape { name: goal.name, coins }, answer }
+    }
+  }
+
+  panic("the search's answer doesn't make the goal")
+}
+
+// How many coins would have to move if they could be lifted, which is how hard the puzzle looks.
+pub fn Puzzle.out_of_place(self) -> Int {
+  @start.coins.size - grid.best_overlap(@start.coins, @goal.coins)
+}
+
+fn Puzzle.surprise(self) -> Int { @answer.size - @out_of_place() }
+
+fn surprising_from(start: Shape, goals: [Shape], budget: Int) -> List<Puzzle> {
+  explored = search.explore(Pattern.of(start.coins), max_moves, budget)
+  goals.filter_map(goal => {
+    puzzle = Puzzle(start, goal, try explored.answer(start.coins, Pattern.of(goal.coins)))
+    if puzzle.surprise() >= min_surprise { puzzle } else { none }
+  })
+}
+
+// Whether two puzzles share a goal, or one is the other backward.
+fn Puzzle.resembles(self, other: Puzzle) -> Bool {
+  @goal.name == other.goal.name
+    or (@goal.name == other.start.name and @start.name == other.goal.name)
+}
+
+// Each extra move of surprise makes a puzzle three times as likely.
+fn pick(choices: [Puzzle], edit rng: random.Rng) -> Puzzle? {
+  choices[try rng.weighted(choices.map(puzzle => F64(3.pow(puzzle.surprise()))))]
+}
+
+// A sheet's puzzles, with the shortest first.
+pub fn make(count: CoinCount, seed: Int, budget: Int = search_budget) -> List<Puzzle> {
+  var rng = random.new(seed), gallery = shapes.with_coins(count)
+  rng.shuffle(edit gallery)
+
+  var chosen = List<Puzzle>(), found = List<Puzzle>()
+  for starts in gallery.chunks(per_sheet) {
+    if chosen.size == per_sheet { break }
+    for choices in cores.map(starts, start => surprising_from(start, gallery, budget)) {
+      fresh = choices.filter(choice => not chosen.any(other => choice.resembles(other)))
+      if chosen.size < per_sheet and pick(fresh, edit rng) is some(puzzle) { chosen.push(puzzle) }
+      found.extend(choices)
+    }
+  }
+
+  // Four coins have so few surprising puzzles that some have to share a shape.
+  while chosen.size < per_sheet {
+    unused = found.filter(puzzle => not chosen.has(puzzle))
+    chosen.push(pick(unused, edit rng) else panic("every count has enough surprising puzzles"))
+  }
+
+  chosen.sort_by(puzzle => puzzle.answer.size)
+  chosen
+}
