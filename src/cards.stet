@@ -1,0 +1,63 @@
+// Lays out sheets of cards. Lengths are in millimeters, and a sheet fits both A4 and Letter paper.
+import markup
+import ./drawing { Rect }
+import ./puzzles { Puzzle }
+
+const card_width = 95
+const card_height = 127
+const max_coin_width = 12.0
+
+pub fn title(puzzle: Puzzle) -> Text { "{puzzle.start.name} to {puzzle.goal.name}" }
+
+pub fn puzzle_sheet(all: [Puzzle], seed: Int) -> Text { sheet(all, seed, "Puzzle", challenge) }
+
+// Two rows of two cards, each with a heading above its body.
+fn sheet(all: [Puzzle], seed: Int, kind: Str, body: fn(Puzzle) -> Html) -> Text {
+  require all.size == puzzles.per_sheet
+
+  var cards = List<Html>()
+  for i, puzzle in all {
+    cards.push("""
+      <g class='card' transform='translate({i % 2 * card_width} {i / 2 * card_height})'>
+      <rect x='1.5' y='1.5' width='{card_width - 3}' height='{card_height - 3}' rx='4' fill='none' stroke='#24404f' stroke-width='0.35'/>
+      <text x='7' y='8.5' font-size='2.8' text-anchor='start'>{kind} {i + 1}</text>
+      <text x='88' y='8.5' font-size='2.8' text-anchor='end'>{puzzle.start.coins.size} coins, seed {seed}</text>
+      <text x='47.5' y='16' font-size='5' font-weight='bold' font-family='Georgia, serif'>{title(puzzle)}</text>
+      {body(puzzle)}
+      </g>
+
+      """)
+  }
+
+  (width, height) = (2 * card_width, 2 * card_height)
+  svg: Html = """
+    <svg xmlns='http://www.w3.org/2000/svg' width='{width}mm' height='{height}mm' viewBox='0 0 {width} {height}'
+      font-family='Helvetica, Arial, sans-serif' text-anchor='middle' fill='#24404f'>
+    <title>Sliding Coin {kind}s</title>
+    <rect width='{width}' height='{height}' fill='white'/>
+    {cards}</svg>
+
+    """
+  svg.xml()
+}
+
+fn challenge(puzzle: Puzzle) -> Html {
+  (start, goal) = (drawing.bounds(puzzle.start.coins), drawing.bounds(puzzle.goal.coins))
+  upper = Rect { x: 11.0, y: 21.0, width: 73.0, height: 34.0 }
+  lower = Rect { ..upper, y: 70.0 }
+  scale = min(max_coin_width, min(start.scale_to_fit(upper), goal.scale_to_fit(lower)))
+  """
+    <text transform='translate(8 38) rotate(-90)' font-size='3' letter-spacing='0.6'>START</text>
+    {drawing.centered(drawing.coins(puzzle.start.coins, :silver), start, upper, scale)}
+    <path d='M34.5 57.5h26v6.5l-13 3.5l-13 -3.5z'/>
+    <text x='47.5' y='63.2' font-size='4.4' font-weight='bold' fill='white'>{puzzle.answer.size} moves</text>
+    <text transform='translate(8 87) rotate(-90)' font-size='3' letter-spacing='0.6'>GOAL</text>
+    {drawing.centered(drawing.coins(puzzle.goal.coins, :gold), goal, lower, scale)}
+    <text x='47.5' y='109.5' font-size='3' font-style='italic'>Only {puzzle.out_of_place().with_noun("coin is", "coins are")} out of place, but there's no shorter way.</text>
+    <g font-size='2.7'>
+    <text x='47.5' y='114.8'>Slide one coin at a time. Don't lift it or nudge the others.</text>
+    <text x='47.5' y='118.3'>It must come to rest touching at least two coins.</text>
+    <text x='47.5' y='121.8'>The goal may end up anywhere, turned any way.</text>
+    </g>
+    """
+}
