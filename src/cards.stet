@@ -1,6 +1,6 @@
 // Lays out sheets of cards. Lengths are in millimeters, and a sheet fits both A4 and Letter paper.
 import markup
-import ./drawing { Rect }
+import ./drawing { Rect, number }
 import ./puzzles { Puzzle }
 
 const card_width = 95
@@ -10,6 +10,8 @@ const max_coin_width = 12.0
 pub fn title(puzzle: Puzzle) -> Text { "{puzzle.start.name} to {puzzle.goal.name}" }
 
 pub fn puzzle_sheet(all: [Puzzle], seed: Int) -> Text { sheet(all, seed, "Puzzle", challenge) }
+
+pub fn answer_sheet(all: [Puzzle], seed: Int) -> Text { sheet(all, seed, "Answer", answer) }
 
 // Two rows of two cards, each with a heading above its body.
 fn sheet(all: [Puzzle], seed: Int, kind: Str, body: fn(Puzzle) -> Html) -> Text {
@@ -35,6 +37,7 @@ fn sheet(all: [Puzzle], seed: Int, kind: Str, body: fn(Puzzle) -> Html) -> Text 
       font-family='Helvetica, Arial, sans-serif' text-anchor='middle' fill='#24404f'>
     <title>Sliding Coin {kind}s</title>
     <rect width='{width}' height='{height}' fill='white'/>
+    <defs>{drawing.arrowhead}</defs>
     {cards}</svg>
 
     """
@@ -59,5 +62,51 @@ fn challenge(puzzle: Puzzle) -> Html {
     <text x='47.5' y='118.3'>It must come to rest touching at least two coins.</text>
     <text x='47.5' y='121.8'>The goal may end up anywhere, turned any way.</text>
     </g>
+    """
+}
+
+// A frame for each move, and one for the finished shape. They all show the same part of the table,
+// so a coin that stays still is in the same place in each.
+fn answer(puzzle: Puzzle) -> Html {
+  extent = drawing.bounds(puzzle.start.coins + puzzle.answer.flat_map(move => move.path))
+  count = puzzle.answer.size + 1
+  columns = [2, 3].max_by(each => extent.scale_to_fit(picture_in(frame_at(0, count, each))))
+    else panic("there are two layouts")
+
+  var frames = List<Html>(), coins = copy puzzle.start.coins
+  for i, move in puzzle.answer {
+    frames.push(frame("{i + 1}", drawing.slide(coins, move), extent, frame_at(i, count, columns)))
+    coins = move.after(coins)
+  }
+
+  last = frame_at(count - 1, count, columns)
+  frames.push(frame(puzzle.goal.name, drawing.coins(coins, :gold), extent, last))
+  "{frames}"
+}
+
+fn frame_at(index: Int, count: Int, columns: Int) -> Rect {
+  area = Rect { x: 4.5, y: 20.0, width: 87.0, height: 103.5 }
+  gap = 1.0
+  (width, height) = (area.width / F64(columns), area.height / F64(count.ceil_div(columns)))
+  Rect {
+    x: area.x + F64(index % columns) * width,
+    y: area.y + F64(index / columns) * height,
+    width: width - gap,
+    height: height - gap,
+  }
+}
+
+// The part of a frame that's inside its margin and below its label.
+fn picture_in(place: Rect) -> Rect {
+  Rect { x: place.x + 0.8, y: place.y + 4.8, width: place.width - 1.6, height: place.height - 5.6 }
+}
+
+fn frame(label: Str, picture: Html, extent: Rect, place: Rect) -> Html {
+  inner = picture_in(place)
+  """
+    <rect x='{number(place.x)}' y='{number(place.y)}' width='{number(place.width)}' height='{number(place.height)}'
+      rx='2' fill='none' stroke='#c3ccd3' stroke-width='0.2'/>
+    <text x='{number(place.x + 1.6)}' y='{number(place.y + 3.9)}' font-size='3' font-weight='bold' text-anchor='start'>{label}</text>
+    {drawing.centered(picture, extent, inner, extent.scale_to_fit(inner))}
     """
 }

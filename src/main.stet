@@ -4,7 +4,7 @@ import ./cards
 import ./puzzles
 import ./shapes { CoinCount }
 
-// Makes four sliding coin puzzles, and saves them as SVG cards.
+// Makes four sliding coin puzzles, and saves their cards and answers as SVG.
 data Options {
   coins: CoinCount,  // how many coins to play with, from 4 to 10
   seed: Int,         // any whole number, which decides the puzzles
@@ -20,12 +20,13 @@ fn run(options: Options) {
   sheet = puzzles.make(options.coins, options.seed)
   name = "coins-{options.coins}-seed-{options.seed}"
   io.save("{folder}/{name}-cards.svg", cards.puzzle_sheet(sheet, options.seed))
+  io.save("{folder}/{name}-answers.svg", cards.answer_sheet(sheet, options.seed))
 
   for i, puzzle in sheet {
     Console.print("{i + 1}. {cards.title(puzzle)} in {puzzle.answer.size} moves")
   }
 
-  Console.print("Saved {name}-cards.svg")
+  Console.print("Saved {name}-cards.svg and {name}-answers.svg")
 }
 
 fn main() -> u8 {

@@ -5,19 +5,21 @@ fn with_tool(scene: fn()) {
   scenarios.run(main, autostart: false, files: [("taken", "a file")], scene)
 }
 
-test "saves four cards, and lists them" with scenarios {
+test "saves four cards and their answers, and lists them" with scenarios {
   with_tool(() => {
     stdout = """
       1. Crescent to Bowl in 3 moves
       2. Hourglass to Slingshot in 4 moves
       3. Boat to Horseshoe in 4 moves
       4. Hat to Line in 4 moves
-      Saved coins-5-seed-1-cards.svg
+      Saved coins-5-seed-1-cards.svg and coins-5-seed-1-answers.svg
 
       """
     expect run_command("5 1") == CommandResult { stdout }
     saved = read_file("coins-5-seed-1-cards.svg") else panic("no cards")
     expect saved.count("class='card'") == 4 and saved.count("class='coin'") == 4 * 2 * 5
+    answers = read_file("coins-5-seed-1-answers.svg") else panic("no answers")
+    expect answers.count("class='slide'") == 3 + 4 + 4 + 4
 
     expect run_command("5 1 --out new/folder").exit_code == 0
     expect read_file("new/folder/coins-5-seed-1-cards.svg") == saved
