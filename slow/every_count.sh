@@ -1,0 +1,12 @@
+#!/bin/sh
+# Replays two sheets for every coin count, which takes a few minutes. Set PROGRAM to the built
+# program's full path.
+set -eu
+
+replay=$(cd "$(dirname "$0")/../test" && pwd)/replay.py
+folder=$(mktemp -d)
+trap 'rm -r "$folder"' EXIT
+cd "$folder"
+for count in 4 5 6 7 8 9 10; do
+  "$replay" "$count:7" "$count:2027"
+done

@@ -1,0 +1,162 @@
+#!/usr/bin/env python3
+"""Plays the built program's answers from their SVG with round coins, and tries to beat them.
+
+It shares no code with the program. Points are complex numbers, measured in coin widths. Other sheets
+may be named in the arguments, as COUNT:SEED.
+"""
+import cmath
+import os
+import re
+import subprocess
+import sys
+from collections import Counter
+from xml.etree import ElementTree
+
+ROUNDING = 0.003  # The SVG has three decimal places.
+SIXTH_TURN = cmath.rect(1, cmath.pi / 3)
+STEPS = [(1, 0), (0, 1), (-1, 1), (-1, 0), (0, -1), (1, -1)]
+
+
+def parts(element, name):
+    return [part for part in element.iter() if part.get("class") == name]
+
+
+def coins_on(table):
+    return [
+        complex(*map(float, re.findall(r"[-\d.]+", coin.get("transform"))))
+        for coin in parts(table, "coin")
+    ]
+
+
+def points_along(path):
+    points = []
+    for command, arguments in re.findall(r"([A-Za-z])([^A-Za-z]*)", path.get("d")):
+        *options, x, y = map(float, arguments.split())
+        end = complex(x, y)
+        if not points:
+            assert command == "M"
+        elif command == "L":
+            start = points[-1]
+            points += [start + (end - start) * i / 20 for i in range(20)]
+        else:
+            assert command == "A" and options[:4] == [1, 1, 0, 0]
+            start, way = points[-1], 1 if options[4] else -1
+            half = (end - start) / 2
+            pivot = start + half + way * 1j * half / abs(half) * (1 - abs(half) ** 2) ** 0.5
+            turn = (end - pivot) / (start - pivot)
+            points += [pivot + (start - pivot) * turn ** (i / 20) for i in range(20)]
+        points.append(end)
+    return points
+
+
+def play(coins, path):
+    points = points_along(path)
+    others = [coin for coin in coins if coin != points[0]]
+    assert len(others) == len(coins) - 1, "the path doesn't start at a coin"
+    assert all(abs(at - coin) > 1 - ROUNDING for at in points for coin in others), "a coin is bumped"
+    assert sum(abs(points[-1] - coin) < 1 + ROUNDING for coin in others) >= 2, "it touches too few"
+    return others + [points[-1]]
+
+
+def on_grid(coins):
+    cells = set()
+    for offset in (coin - coins[0] for coin in coins):
+        r = round(offset.imag / SIXTH_TURN.imag)
+        q = round(offset.real - r / 2)
+        assert abs(q + r * SIXTH_TURN - offset) < ROUNDING
+        cells.add((q, r))
+    return frozenset(cells)
+
+
+def turns(coins):
+    return {cornered(on_grid([coin * SIXTH_TURN**k for coin in coins])) for k in range(6)}
+
+
+def cornered(cells):
+    left, top = min(cells)
+    return frozenset((q - left, r - top) for q, r in cells)
+
+
+def placements(cells, goals):
+    """Yields how many coins are out of place, for each goal and each shift of it."""
+    for goal in goals:
+        for shift, shared in Counter((q - a, r - b) for q, r in cells for a, b in goal).items():
+            yield len(cells) - shared, goal, shift
+
+
+def stops(cells, coin):
+    others = cells - {coin}
+    columns, rows = (range(min(axis) - 2, max(axis) + 3) for axis in zip(*cells))
+    queue, seen = [coin], {coin}
+    for q, r in queue:
+        around = [(q + a, r + b) for a, b in STEPS]
+        full = [cell in others for cell in around]
+        if (q, r) != coin and sum(full) >= 2:
+            yield q, r
+        for i, cell in enumerate(around):
+            is_blocked = full[i] or (full[i - 1] and full[i - 5])
+            if not is_blocked and cell not in seen and cell[0] in columns and cell[1] in rows:
+                seen.add(cell)
+                queue.append(cell)
+
+
+def can_solve(cells, goals, moves, failed):
+    """A depth-first search, which uses the fact that a move puts at most one coin in place."""
+    if failed.get(cornered(cells), -1) >= moves:
+        return False
+    in_reach = [each for each in placements(cells, goals) if each[0] <= moves]
+    if not in_reach:
+        return False
+    fewest = min(wrong for wrong, _, _ in in_reach)
+    if fewest == 0:
+        return True
+
+    # With no move to spare, each one has to put a coin in place.
+    targets = [{(a + q, b + r) for a, b in goal} for _, goal, (q, r) in in_reach]
+    for coin in cells:
+        useful = set().union(*(target for target in targets if coin not in target))
+        if fewest == moves and not useful:
+            continue
+        for stop in stops(cells, coin):
+            if fewest < moves or stop in useful:
+                if can_solve(cells - {coin} | {stop}, goals, moves - 1, failed):
+                    return True
+    failed[cornered(cells)] = moves
+    return False
+
+
+def check(card, answer, count):
+    words = " ".join(card.itertext())
+    moves = int(re.search(r"(\d+) moves", words)[1])
+    start, goal = map(coins_on, parts(card, "table"))
+    assert len(set(start)) == len(set(goal)) == count
+
+    *frames, finish = parts(answer, "table")
+    assert len(frames) == moves
+    coins = start
+    for frame in frames:
+        assert Counter(coins_on(frame)) == Counter(coins)
+        [path] = parts(frame, "slide")
+        coins = play(coins, path)
+    assert Counter(coins_on(finish)) == Counter(coins)
+    assert cornered(on_grid(coins)) in turns(goal), "the answer doesn't make the goal"
+
+    out_of_place = min(wrong for wrong, _, _ in placements(on_grid(start), turns(goal)))
+    assert f"Only {out_of_place} coin" in words and moves >= out_of_place + 2
+
+    either_way_over = turns(goal) | turns([coin.conjugate() for coin in goal])
+    assert not can_solve(on_grid(start), either_way_over, moves - 1, {}), "there's a shorter way"
+    if count <= 7:
+        assert can_solve(on_grid(start), turns(goal), moves, {}), "this script misses answers"
+
+
+for case in sys.argv[1:] or ["4:1", "5:1", "6:1", "7:1", "10:1"]:
+    count, seed = case.split(":")
+    subprocess.run([os.environ["PROGRAM"], count, seed], check=True)
+    cards, answers = (
+        parts(ElementTree.parse(f"coins-{count}-seed-{seed}-{sheet}.svg"), "card")
+        for sheet in ["cards", "answers"]
+    )
+    assert len(cards) == len(answers) == 4
+    for card, answer in zip(cards, answers):
+        check(card, answer, int(count))
