@@ -80,9 +80,6 @@ proof fn line_misses_origin(uq: Int, ur: Int, vq: Int, vr: Int, a: Int, b: Int) 
   require uq != 0 or ur != 0, vq != 0 or vr != 0, not (is_unit(uq, ur) and is_unit(vq, vr))
   claim length_squared(a * uq + b * vq, a * ur + b * vr) >= (a + b) * (a + b)
 
-  short_lengths(uq, ur)
-  short_lengths(vq, vr)
-  short_lengths(uq - vq, ur - vr)
   weighted_square(length_squared(uq, ur), twice_dot(uq, ur, vq, vr), length_squared(vq, vr), a, b)
 }
 
@@ -114,22 +111,8 @@ proof fn arc_misses(
   short_lengths(vq, vr)
   short_lengths(uq - vq, ur - vr)
   short_lengths(wq, wr)
-  short_lengths(wq - uq, wr - ur)
   short_lengths(wq - vq, wr - vr)
   short_lengths(wq - uq - vq, wr - ur - vr)
-  prove 2 * (along_u + along_v) <= 3 * distance by {
-    cases uq
-    cases ur
-    cases vq
-    cases vr
-  }
-
-  prove length_squared(a * uq + b * vq, a * ur + b * vr) == scale * scale by {
-    cases uq
-    cases ur
-    cases vq
-    cases vr
-  }
 
   bound_on_arc(along_u, along_v, distance, a, b, scale)
 }
@@ -142,8 +125,5 @@ proof fn bound_on_arc(x: Int, y: Int, limit: Int, a: Int, b: Int, scale: Int) {
 
   prove 2 * a + b <= 2 * scale
   prove a + 2 * b <= 2 * scale
-  prove a * x + b * y <= scale * limit by {
-    cases 2 * x <= y
-    cases 2 * y <= x
-  }
+  prove a * x + b * y <= scale * limit by { cases 2 * x <= y }
 }

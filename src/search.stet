@@ -22,6 +22,7 @@ pub fn explore(start: Pattern, max_moves: Int, budget: Int) -> Search {
   var visits = Map<Pattern, Visit>(), done = 0
   visits[start] = Visit { moves: 0, parent: 0 }
   while done < visits.size and done < budget and visits.value_at(done).moves < max_moves {
+    // This is why the search may stop after any pattern.
     invariant is_explored(visits, start, done)
 
     visit = Visit { moves: visits.value_at(done).moves + 1, parent: done }
@@ -44,15 +45,8 @@ fn add_new(edit visits: Map<Pattern, Visit>, found: [Pattern], visit: Visit) {
   claim every pattern in found { visits.has(pattern) }
   claim extends(visits, old visits, visit)
 
-  for at, pattern in found {
-    invariant every earlier in found[..at] { visits.has(earlier) }
-    invariant extends(visits, old visits, visit)
-
-    _ = visits.position_or_insert(pattern, visit)
-  }
+  for pattern in found { _ = visits.position_or_insert(pattern, visit) }
 }
-
-pub fn Search.moves_to(self, goal: Pattern) -> Int? { @visits.get(goal)?.moves }
 
 // A shortest way to make `goal`, from coins that are in the start's pattern.
 pub fn Search.answer(self, start: [Cell], goal: Pattern) -> List<Move>? {
@@ -125,8 +119,5 @@ proof fn no_shortcut(
   claim is_within(visits, route[moves], moves)
     or every j in 0..visits.size { visits.value_at(j).moves <= moves }
 
-  if moves > 0 {
-    no_shortcut(visits, start, done, route, moves - 1)
-    if visits.position(route[moves - 1]) is some(at) { prove visits.key_at(at) == route[moves - 1] }
-  }
+  if moves > 0 { no_shortcut(visits, start, done, route, moves - 1) }
 }

@@ -2,7 +2,7 @@ import ./model
 
 fn fewest_moves(start: [Str], goal: [Str]) -> Int? {
   search = explore(Pattern.of(grid.from_picture(start)), 7, 10_000)
-  search.moves_to(Pattern.of(grid.from_picture(goal)))
+  search.visits.get(Pattern.of(grid.from_picture(goal)))?.moves
 }
 
 test "classic puzzles take their known numbers of moves" {
