@@ -8,5 +8,5 @@ folder=$(mktemp -d)
 trap 'rm -r "$folder"' EXIT
 cd "$folder"
 for count in 4 5 6 7 8 9 10; do
-  "$replay" "$count:7" "$count:2027"
+  "$replay" "$count:1" "$count:2027"
 done

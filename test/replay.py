@@ -150,7 +150,7 @@ def check(card, answer, count):
         assert can_solve(on_grid(start), turns(goal), moves, {}), "this script misses answers"
 
 
-for case in sys.argv[1:] or ["4:1", "5:1", "6:1", "7:1", "10:1"]:
+for case in sys.argv[1:] or ["4:1", "5:1", "6:1", "7:1", "10:9"]:
     count, seed = case.split(":")
     subprocess.run([os.environ["PROGRAM"], count, seed], check=True)
     cards, answers = (
