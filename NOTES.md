@@ -19,3 +19,12 @@
 ## Other rules
 - A coin may pass through a gap that's exactly as wide as itself.
 - The coins may split into separate groups between moves.
+- A recognizable shape is one of the named drawings in src/shapes.txt, or its mirror image.
+- A puzzle is surprising if it takes at least two more moves than it has coins out of place, when the
+  goal is laid over the start as well as it can be. More surprising ones are likelier to be picked.
+- No puzzle takes more than eight moves. The search tries the moves from the 100,000 arrangements
+  nearest each start, and a goal beyond those is never offered.
+- A sheet lists its puzzles shortest first. It repeats no start and no goal unless it runs out of
+  others, as it does with four coins.
+- The output folder is made if it's missing, and sheets with the same count and seed are replaced.
+- The exit code is 2 for a wrong command line, and 1 if a sheet can't be saved.
