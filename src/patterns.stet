@@ -1,5 +1,4 @@
 // An arrangement of coins, apart from where it is, how it's turned and which way over it lies.
-import arrays
 import ./grid { Cell }
 import ./slides
 
@@ -22,9 +21,11 @@ pub fn Pattern.of(coins: [Cell]) -> Pattern {
 
   sides = sides_around(coins)
   (sum_q, sum_r) = (coins.sum(coin => coin.q), coins.sum(coin => coin.r))
-  totals = arrays.map(sides, side => side.q * sum_q + side.r * sum_r + side.offset * coins.size)
-  var least = totals[0]
-  for total in totals { least = min(least, total) }
+  var totals = [0; 6], least = Int.max_value()
+  for i, side in sides {
+    totals[i] = side.q * sum_q + side.r * sum_r + side.offset * coins.size
+    least = min(least, totals[i])
+  }
 
   var best = [u16(0); max_coins], best_total = Int.max_value()
   for first in 0..6 {

@@ -1,6 +1,5 @@
 // Finds every legal move. The search spends much of its time here, so the coins are laid out on a
 // flat board and not looked up in a list.
-import arrays
 import ./grid { Cell }
 import ./moves { Move }
 
@@ -37,11 +36,12 @@ fn Board.new(coins: [Cell]) -> Board {
     corner: low.minus(Cell(margin, margin)),
     width,
     squares: List.filled(width * height, Square.wall),
-    steps: arrays.map(grid.directions, step => step.r * width + step.q),
+    steps: [0; 6],
     reached: [],
     came_from: List.filled(width * height, unreached),
   }
 
+  for way, step in grid.directions { board.steps[way] = step.r * width + step.q }
   for row in 1..height - 1 {
     for column in 1..width - 1 { board.squares[row * width + column] = :free }
   }
@@ -67,7 +67,8 @@ fn Board.flood(edit self, coin: Cell) -> List<Cell> {
   while done < @reached.size {
     at = @reached[done]
     done += 1
-    around = arrays.map(@steps, step => @squares[at + step])
+    var around = [Square.free; 6]
+    for way, step in @steps { around[way] = @squares[at + step] }
     if at != start and around.count(square => square == :coin) >= 2 { stops.push(@cell(at)) }
     for way in 0..6 {
       next = at + @steps[way]
