@@ -1,7 +1,7 @@
 import ./model
 
-test "finds exactly the model's moves, each along a legal path" (scatter: model.Scatter) {
-  coins = model.coins_of(scatter)
+// The moves are exactly the model's, and each is along a legal path.
+fn expect_model_moves(coins: [Cell]) {
   expected = Set.of(coins.flat_map(coin => model.stops(coins, coin).map(stop => (coin, stop))))
   var visited = Set<(Cell, Cell)>()
   for_each(coins, (index, stop) => { visited.add((coins[index], stop)) })
@@ -10,6 +10,19 @@ test "finds exactly the model's moves, each along a legal path" (scatter: model.
   found = with_paths(coins)
   expect Set.of(found.map(move => (move.from(), move.to()))) == expected
   expect found.all(move => move.play(coins) is not none)
+}
+
+test "finds the model's moves among crowded coins" (scatter: model.Scatter) {
+  expect_model_moves(model.coins_of(scatter))
+}
+
+test "finds the model's moves among long runs and separate groups" (seed: Int) {
+  expect_model_moves(model.sprawl(seed))
+}
+
+test "finds the model's moves from a line of ten, whichever way it points" {
+  step = grid.directions[each(0..6)]
+  expect_model_moves(List.filled_by(10, i => Cell(i * step.q, i * step.r)))
 }
 
 test "a coin can't leave or enter a ring that has only one coin missing" {
