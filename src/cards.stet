@@ -52,7 +52,7 @@ fn challenge(puzzle: Puzzle) -> Html {
   """
     <text transform='translate(8 38) rotate(-90)' font-size='3' letter-spacing='0.6'>START</text>
     {drawing.centered(drawing.coins(puzzle.start.coins, :silver), start, upper, scale)}
-    <path d='M34.5 57.5h26v6.5l-13 3.5l-13 -3.5z'/>
+    <polygon points='34.5,57.5 60.5,57.5 60.5,64 47.5,67.5 34.5,64'/>
     <text x='47.5' y='63.2' font-size='4.4' font-weight='bold' fill='white'>{puzzle.answer.size} moves</text>
     <text transform='translate(8 87) rotate(-90)' font-size='3' letter-spacing='0.6'>GOAL</text>
     {drawing.centered(drawing.coins(puzzle.goal.coins, :gold), goal, lower, scale)}

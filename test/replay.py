@@ -12,41 +12,22 @@ import sys
 from collections import Counter
 from xml.etree import ElementTree
 
+from layout import check_sheet, ink, parts, points_along, transform
+
 ROUNDING = 0.003  # The SVG has three decimal places.
 SIXTH_TURN = cmath.rect(1, cmath.pi / 3)
 STEPS = [(1, 0), (0, 1), (-1, 1), (-1, 0), (0, -1), (1, -1)]
 
 
-def parts(element, name):
-    return [part for part in element.iter() if part.get("class") == name]
+def center(disc):
+    """Where a coin or its outline is drawn. It has to be one width across."""
+    at, scale = transform(disc)
+    assert scale == 1 and abs(max(radius for _, radius in ink(disc)) - 0.5) < 1e-9, "it's the wrong size"
+    return at
 
 
 def coins_on(table):
-    return [
-        complex(*map(float, re.findall(r"[-\d.]+", coin.get("transform"))))
-        for coin in parts(table, "coin")
-    ]
-
-
-def points_along(path):
-    points = []
-    for command, arguments in re.findall(r"([A-Za-z])([^A-Za-z]*)", path.get("d")):
-        *options, x, y = map(float, arguments.split())
-        end = complex(x, y)
-        if not points:
-            assert command == "M"
-        elif command == "L":
-            start = points[-1]
-            points += [start + (end - start) * i / 20 for i in range(20)]
-        else:
-            assert command == "A" and options[:4] == [1, 1, 0, 0]
-            start, way = points[-1], 1 if options[4] else -1
-            half = (end - start) / 2
-            pivot = start + half + way * 1j * half / abs(half) * (1 - abs(half) ** 2) ** 0.5
-            turn = (end - pivot) / (start - pivot)
-            points += [pivot + (start - pivot) * turn ** (i / 20) for i in range(20)]
-        points.append(end)
-    return points
+    return [center(coin) for coin in parts(table, "coin")]
 
 
 def play(coins, path):
@@ -153,10 +134,13 @@ def check(card, answer, count):
 for case in sys.argv[1:] or ["4:1", "5:1", "6:1", "7:1", "10:9"]:
     count, seed = case.split(":")
     subprocess.run([os.environ["PROGRAM"], count, seed], check=True)
-    cards, answers = (
-        parts(ElementTree.parse(f"coins-{count}-seed-{seed}-{sheet}.svg"), "card")
+    sheets = [
+        ElementTree.parse(f"coins-{count}-seed-{seed}-{sheet}.svg").getroot()
         for sheet in ["cards", "answers"]
-    )
+    ]
+    check_sheet(sheets[0], has_frames=False)
+    check_sheet(sheets[1], has_frames=True)
+    cards, answers = (parts(sheet, "card") for sheet in sheets)
     assert len(cards) == len(answers) == 4
     for card, answer in zip(cards, answers):
         check(card, answer, int(count))
