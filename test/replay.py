@@ -10,6 +10,7 @@ import re
 import subprocess
 import sys
 from collections import Counter
+from pathlib import Path
 from xml.etree import ElementTree
 
 from layout import check_sheet, ink, parts, points_along, transform
@@ -39,6 +40,16 @@ def play(coins, path):
     return others + [points[-1]]
 
 
+def check_marks(frame, path):
+    """Only the moving coin has its color, and an arrow leads from it to one dashed outline."""
+    start, *_, stop = points_along(path)
+    colors = {center(coin): coin.get("fill") for coin in parts(frame, "coin")}
+    assert colors.pop(start) not in colors.values() and len(set(colors.values())) == 1
+    [outline] = frame.findall(".//{*}circle[@stroke-dasharray]")
+    assert center(outline) == stop, "the outline isn't where the coin stops"
+    assert path.get("marker-end") == "url(#arrowhead)"
+
+
 def on_grid(coins):
     cells = set()
     for offset in (coin - coins[0] for coin in coins):
@@ -56,6 +67,27 @@ def turns(coins):
 def cornered(cells):
     left, top = min(cells)
     return frozenset((q - left, r - top) for q, r in cells)
+
+
+def gallery():
+    """The drawings in shapes.txt, by name and number of coins."""
+    shapes = {}
+    for shelf in (Path(__file__).parent / "../src/shapes.txt").read_text().split("\n\n"):
+        for name, *rows in zip(*(line.split("|") for line in shelf.splitlines())):
+            coins = [
+                complex(mark.start() / 2, r * SIXTH_TURN.imag)
+                for r, row in enumerate(rows)
+                for mark in re.finditer("o", row)
+            ]
+            shapes[name.strip(), len(coins)] = coins
+    return shapes
+
+
+def is_drawing_of(name, coins):
+    """It may have left and right swapped, but has to be the right way up."""
+    shape = gallery()[name, len(coins)]
+    mirrored = [-coin.conjugate() for coin in shape]
+    return cornered(on_grid(coins)) in [cornered(on_grid(shape)), cornered(on_grid(mirrored))]
 
 
 def placements(cells, goals):
@@ -106,6 +138,18 @@ def can_solve(cells, goals, moves, failed):
     return False
 
 
+def check_words(card, answer, listed, number, count, seed):
+    """A puzzle's card, its answer and its line of output agree, and name what's drawn."""
+    start_name, goal_name, moves = re.fullmatch(rf"{number}\. (.+) to (.+) in (\d+) moves", listed).groups()
+    on_card, on_answer = ([text.text for text in each.findall(".//{*}text")] for each in [card, answer])
+    heading = [f"{count} coins, seed {seed}", f"{start_name} to {goal_name}"]
+    assert on_card[:6] == [f"Puzzle {number}", *heading, "START", f"{moves} moves", "GOAL"]
+    assert on_answer == [f"Answer {number}", *heading, *map(str, range(1, int(moves) + 1)), goal_name]
+
+    start, goal = map(coins_on, parts(card, "table"))
+    assert is_drawing_of(start_name, start) and is_drawing_of(goal_name, goal), "the title is wrong"
+
+
 def check(card, answer, count):
     words = " ".join(card.itertext())
     moves = int(re.search(r"(\d+) moves", words)[1])
@@ -119,6 +163,7 @@ def check(card, answer, count):
         assert Counter(coins_on(frame)) == Counter(coins)
         [path] = parts(frame, "slide")
         coins = play(coins, path)
+        check_marks(frame, path)
     assert Counter(coins_on(finish)) == Counter(coins)
     assert cornered(on_grid(coins)) in turns(goal), "the answer doesn't make the goal"
 
@@ -133,7 +178,8 @@ def check(card, answer, count):
 
 for case in sys.argv[1:] or ["4:1", "5:1", "6:1", "7:1", "10:9"]:
     count, seed = case.split(":")
-    subprocess.run([os.environ["PROGRAM"], count, seed], check=True)
+    output = subprocess.check_output([os.environ["PROGRAM"], count, seed], text=True)
+    print(output, end="", flush=True)
     sheets = [
         ElementTree.parse(f"coins-{count}-seed-{seed}-{sheet}.svg").getroot()
         for sheet in ["cards", "answers"]
@@ -142,5 +188,7 @@ for case in sys.argv[1:] or ["4:1", "5:1", "6:1", "7:1", "10:9"]:
     check_sheet(sheets[1], has_frames=True)
     cards, answers = (parts(sheet, "card") for sheet in sheets)
     assert len(cards) == len(answers) == 4
-    for card, answer in zip(cards, answers):
+    assert sheets[1].find(".//{*}marker[@id='arrowhead']") is not None
+    for i, (card, answer, listed) in enumerate(zip(cards, answers, output.splitlines()[:-1], strict=True)):
+        check_words(card, answer, listed, i + 1, count, seed)
         check(card, answer, int(count))
