@@ -1,4 +1,5 @@
-// Proves that the rules on the grid are true to real, round coins.
+// Proves that the rules on the grid are true to real, round coins: a real coin can make each move
+// of the grid, and can make no other.
 import ./grid { Cell }
 import ./moves { track }
 
@@ -59,6 +60,75 @@ pub proof fn arc_is_clear(
       scale,
     )
   }
+}
+
+// Two coins that a third can touch at once are at most two widths apart. The third's center is then
+// on a circle around each. Those cross at two points, or meet at one if they're two widths apart,
+// and cells take up all those points. So a real coin can only rest on the grid.
+pub proof fn resting_places_are_cells(a: Cell, b: Cell) {
+  spec distance = length_squared(a.q - b.q, a.r - b.r)
+  claim if 0 < distance < 4 { shared_neighbors(a, b) == 2 }
+  claim if distance == 4 { shared_neighbors(a, b) == 1 }
+
+  within_two_widths(a.q - b.q, a.r - b.r)
+}
+
+// How many of the six cells that are one width from `a` are one width from `b` too.
+spec fn shared_neighbors(a: Cell, b: Cell) -> Int {
+  [(1, 0), (0, 1), (-1, 1), (-1, 0), (0, -1), (1, -1)].count(step => {
+    length_squared(a.q + step.0 - b.q, a.r + step.1 - b.r) == 1
+  })
+}
+
+// A cell's zone is the open disc of radius 0.707 around it. The zones cover the table, so any real
+// slide passes through a chain of them, each overlapping the next at a point of the slide. The next
+// three lemmas show that their cells make a path on the grid.
+spec fn is_in_zone(q: Int, r: Int, scale: Int, cell_q: Int, cell_r: Int) -> Bool {
+  2 * length_squared(q - scale * cell_q, r - scale * cell_r) < scale * scale
+}
+
+pub proof fn zones_cover_the_table(q: Int, r: Int, scale: Int) {
+  require scale > 0
+
+  spec left = q.floor_div(scale)
+  spec top = r.floor_div(scale)
+  claim is_in_zone(q, r, scale, left, top)
+    or is_in_zone(q, r, scale, left + 1, top)
+    or is_in_zone(q, r, scale, left, top + 1)
+    or is_in_zone(q, r, scale, left + 1, top + 1)
+
+  (x, y) = (q - scale * left, r - scale * top)
+  if x + y <= scale {
+    near_a_corner(x, y, scale)
+  } else {
+    near_a_corner(scale - x, scale - y, scale)
+  }
+}
+
+// A coin at rest is in just its own cell's zone, so the path has the same ends as the slide.
+pub proof fn a_cell_is_in_one_zone(at: Cell, cell: Cell) {
+  claim is_in_zone(at.q, at.r, 1, cell.q, cell.r) == (at == cell)
+
+  short_lengths(at.q - cell.q, at.r - cell.r)
+}
+
+// Wherever a real coin can cross from one zone to another, the grid has a step between their cells.
+pub proof fn a_crossing_has_a_track(
+  others: [Cell],
+  from: Cell,
+  to: Cell,
+  q: Int,
+  r: Int,
+  scale: Int,
+) {
+  require scale > 0, every other in others { is_clear(q, r, scale, other) }
+  require from != to, is_in_zone(q, r, scale, from.q, from.r), is_in_zone(q, r, scale, to.q, to.r)
+  claim track(others, from, to) is not none
+
+  (x, y) = (q - scale * from.q, r - scale * from.r)
+  zones_overlap(x, y, to.q - from.q, to.r - from.r, scale)
+  prove not others.has(from) and not others.has(to)
+  prove from.touches(to)
 }
 
 // The lemmas below are about offsets u, v and w, which are passed as their coordinates.
@@ -126,4 +196,42 @@ proof fn bound_on_arc(x: Int, y: Int, limit: Int, a: Int, b: Int, scale: Int) {
   prove 2 * a + b <= 2 * scale
   prove a + 2 * b <= 2 * scale
   prove a * x + b * y <= scale * limit by { cases 2 * x <= y }
+}
+
+proof fn within_two_widths(q: Int, r: Int) {
+  claim if length_squared(q, r) <= 4 { -2 <= q <= 2 and -2 <= r <= 2 }
+}
+
+proof fn near_a_corner(x: Int, y: Int, scale: Int) {
+  require x >= 0, y >= 0, x + y <= scale, scale > 0
+  claim is_in_zone(x, y, scale, 0, 0)
+    or is_in_zone(x, y, scale, 1, 0)
+    or is_in_zone(x, y, scale, 0, 1)
+
+  z = scale - x - y
+  if 3 * z >= scale { near_the_origin(x, y, scale) }
+  if 3 * x >= scale { near_the_origin(y, z, scale) }
+  if 3 * y >= scale { near_the_origin(x, z, scale) }
+}
+
+proof fn near_the_origin(x: Int, y: Int, scale: Int) {
+  require x >= 0, y >= 0, 3 * (x + y) <= 2 * scale, scale > 0
+  claim 2 * length_squared(x, y) < scale * scale
+
+  prove 9 * (x + y) * (x + y) <= 4 * scale * scale
+}
+
+// Only a neighbor's zone overlaps the origin's, and a coin on one flank or the other would be in
+// the way there.
+proof fn zones_overlap(x: Int, y: Int, uq: Int, ur: Int, scale: Int) {
+  require scale > 0, is_in_zone(x, y, scale, 0, 0), is_in_zone(x, y, scale, uq, ur)
+  require uq != 0 or ur != 0
+  claim is_unit(uq, ur)
+  claim length_squared(x - scale * (uq + ur), y + scale * uq)
+      + length_squared(x + scale * ur, y - scale * (uq + ur))
+    < 2 * scale * scale
+
+  short_lengths(2 * x - scale * uq, 2 * y - scale * ur)
+  prove scale * scale * length_squared(uq, ur) < 2 * scale * scale
+  short_lengths(uq, ur)
 }

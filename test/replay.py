@@ -10,12 +10,14 @@ import re
 import subprocess
 import sys
 from collections import Counter
+from itertools import combinations
 from pathlib import Path
 from xml.etree import ElementTree
 
 from layout import check_sheet, ink, parts, points_along, transform
 
 ROUNDING = 0.003  # The SVG has three decimal places.
+EXACT = 1e-9
 SIXTH_TURN = cmath.rect(1, cmath.pi / 3)
 STEPS = [(1, 0), (0, 1), (-1, 1), (-1, 0), (0, -1), (1, -1)]
 
@@ -113,6 +115,45 @@ def stops(cells, coin):
                 queue.append(cell)
 
 
+def real_stops(others, start):
+    """Where a round coin can stop, worked out with no grid."""
+    for a, b in combinations(others, 2):
+        half = (b - a) / 2
+        if abs(half) < 1 + EXACT:
+            height = (1 - abs(half) ** 2) ** 0.5 if abs(half) < 1 - EXACT else 0
+            for stop in (a + half + way * height * half / abs(half) for way in [1j, -1j]):
+                is_free = all(abs(stop - coin) > 1 - EXACT for coin in others)
+                if is_free and abs(stop - start) > EXACT and not is_fenced_off(others, start, stop):
+                    yield stop
+
+
+def is_fenced_off(coins, here, there):
+    """Whether a ring of coins, with gaps too narrow to pass, winds around just one of two points."""
+    winding = {}
+
+    def follow(coin, angle):
+        if coin in winding:
+            return abs(winding[coin] - angle) > cmath.pi
+        winding[coin] = angle
+        for other in coins:
+            if 0 < abs(other - coin) < 2 - EXACT:
+                from_here, from_there = (cmath.phase((other - at) / (coin - at)) for at in [here, there])
+                if follow(other, angle + from_here - from_there):
+                    return True
+        return False
+
+    return any(follow(coin, 0) for coin in coins if coin not in winding)
+
+
+def check_grid_misses_nothing(cells):
+    """The solver below uses the grid, as the program does. Real coins have just the same moves."""
+    points = {(q, r): q + r * SIXTH_TURN for q, r in cells}
+    for coin, start in points.items():
+        found = real_stops([point for point in points.values() if point != start], start)
+        offsets = {(q - coin[0], r - coin[1]) for q, r in [coin, *stops(cells, coin)]}
+        assert on_grid([start, *found]) == offsets, "real coins have other moves"
+
+
 def can_solve(cells, goals, moves, failed):
     """A depth-first search, which uses the fact that a move puts at most one coin in place."""
     if failed.get(cornered(cells), -1) >= moves:
@@ -164,6 +205,7 @@ def check(card, answer, count):
         [path] = parts(frame, "slide")
         coins = play(coins, path)
         check_marks(frame, path)
+        check_grid_misses_nothing(on_grid(coins))
     assert Counter(coins_on(finish)) == Counter(coins)
     assert cornered(on_grid(coins)) in turns(goal), "the answer doesn't make the goal"
 
