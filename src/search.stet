@@ -8,6 +8,7 @@ data Visit { moves: Int, parent: Int }
 
 // The patterns that were found, nearest first. A parent is a position in this map.
 pub type Search { visits: Map<Pattern, Visit> }
+  claim is_tree(@visits)
 
 // Tries every move from the nearest `budget` patterns. Stopping there leaves far patterns unfound,
 // but never gives a wrong distance for one that was found.
@@ -24,6 +25,7 @@ pub fn explore(start: Pattern, max_moves: Int, budget: Int) -> Search {
   while done < visits.size and done < budget and visits.value_at(done).moves < max_moves {
     // This is why the search may stop after any pattern.
     invariant is_explored(visits, start, done)
+    invariant is_tree(visits)
 
     visit = Visit { moves: visits.value_at(done).moves + 1, parent: done }
     add_new(edit visits, visits.key_at(done).successors(), visit)
@@ -50,8 +52,14 @@ fn add_new(edit visits: Map<Pattern, Visit>, found: [Pattern], visit: Visit) {
 
 // A shortest way to make `goal`, from coins that are in the start's pattern.
 pub fn Search.answer(self, start: [Cell], goal: Pattern) -> List<Move>? {
+  // It has just as many moves as the search says.
+  claim result?.size == @visits.get(goal)?.moves
+
   var at = try @visits.position(goal), stages = List<Pattern>()
   while at != 0 {
+    invariant 0 <= at < @visits.size
+    invariant stages.size + @visits.value_at(at).moves == @visits[goal].moves
+
     stages.push(@visits.key_at(at))
     at = @visits.value_at(at).parent
   }
@@ -67,6 +75,14 @@ pub fn Search.answer(self, start: [Cell], goal: Pattern) -> List<Move>? {
   }
 
   answer
+}
+
+// The start comes first, and each other pattern is one move further than its parent.
+spec fn is_tree(visits: Map<Pattern, Visit>) -> Bool {
+  visits.size > 0 and visits.value_at(0).moves == 0 and every i in 1..visits.size {
+    visit = visits.value_at(i)
+    0 <= visit.parent < i and visit.moves == visits.value_at(visit.parent).moves + 1
+  }
 }
 
 spec fn is_route(start: Pattern, route: [Pattern]) -> Bool {
