@@ -1,4 +1,5 @@
 // The triangular grid on which coins rest. Its unit of length is a coin's width.
+import ./plane { Motion, fits_in, point, points }
 
 // A place for a coin's center, or an offset between two. q runs east, and r runs southeast.
 pub data Cell { q: Int, r: Int }
@@ -34,12 +35,27 @@ pub fn mirror_image(coins: [Cell]) -> List<Cell> { coins.map(coin => coin.mirror
 
 // The most coins that `shape` can cover when it's turned and shifted, but not turned over.
 pub fn best_overlap(coins: [Cell], shape: [Cell]) -> Int {
+  claim if result == shape.size and result > 0 { fits_in(points(shape), points(coins)) }
+
   var turned = copy shape, best = 0
-  for _ in directions {
+  for _turns in 0..6 {
+    invariant turned.size == shape.size
+    invariant if _turns < 6 {
+      every i, cell in turned { point(cell) == plane.turning(_turns).apply(point(shape[i])) }
+    }
+
+    invariant if best == shape.size and best > 0 { fits_in(points(shape), points(coins)) }
+
     for coin in coins {
       for anchor in turned {
         shift = coin.minus(anchor)
-        best = max(best, turned.count(cell => coins.has(cell.plus(shift))))
+        covered = turned.count(cell => coins.has(cell.plus(shift)))
+        best = max(best, covered)
+        proof if covered == shape.size {
+          motion = Motion { ..plane.turning(_turns), shift: point(shift) }
+          prove every i, cell in turned { points(coins).has(motion.apply(point(shape[i]))) }
+          plane.fits_by(motion, points(shape), points(coins))
+        }
       }
     }
 
@@ -51,6 +67,14 @@ pub fn best_overlap(coins: [Cell], shape: [Cell]) -> Int {
 
 // Whether the coins make `shape`, wherever they are and however they're turned.
 pub fn is_same_shape(coins: [Cell], shape: [Cell]) -> Bool {
+  claim if result {
+    coins.size == shape.size and fits_in(points(shape), points(coins))
+  }
+
+  proof if shape.is_empty() {
+    plane.fits_by(plane.turning(0), points(shape), points(coins))
+  }
+
   coins.size == shape.size and best_overlap(coins, shape) == shape.size
 }
 
