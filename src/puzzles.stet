@@ -4,6 +4,8 @@ import random
 import ./grid { Cell }
 import ./moves { Move }
 import ./patterns { Pattern }
+import ./plane { are_distinct, points }
+import ./rules { can_make }
 import ./search
 import ./shapes { CoinCount, Shape }
 
@@ -24,11 +26,39 @@ pub type Puzzle {
   pub readonly answer: List<Move>,
 }
   claim solves(@answer, @start.coins, @goal.coins)
+  // The printed count is enough, by the spec's rules.
+  claim can_make(points(@start.coins), points(@goal.coins), @answer.size)
 
 // Whether each move is legal in its turn, and together they make the goal.
 fn solves(answer: [Move], start: [Cell], goal: [Cell]) -> Bool {
+  claim if result and are_distinct(start) and are_distinct(goal) {
+    can_make(points(start), points(goal), answer.size)
+  }
+
   var coins = copy start
-  for move in answer { coins = move.play(coins) else return false }
+  proof rules.no_moves(points(start))
+  for _played, move in answer {
+    invariant if are_distinct(start) {
+      are_distinct(coins) and can_make(points(start), points(coins), _played)
+    }
+
+    after = move.play(coins) else return false
+    proof if are_distinct(start) {
+      rules.one_more_move(points(start), points(coins), _played, move.slide(coins))
+    }
+
+    coins = after
+  }
+
+  proof if are_distinct(start)
+      and are_distinct(goal)
+      and goal.size == coins.size
+      and plane.fits_in(points(goal), points(coins)) {
+    plane.a_full_fit_is_congruent(points(goal), points(coins))
+    plane.congruent_both_ways(points(goal), points(coins))
+    rules.goal_may_lie_anywhere(points(start), points(coins), points(goal), answer.size)
+  }
+
   grid.is_same_shape(coins, goal)
 }
 

@@ -7,6 +7,9 @@ pub const min_coins = 4
 pub type CoinCount = Int where min_coins <= it <= max_coins
 
 pub data Shape { name: Text, coins: List<Cell> }
+  where every i in 0..coins.size {
+    every j in 0..i { coins[i] != coins[j] }
+  }
 
 const gallery: Str = embed "shapes.txt"
 const all: List<Shape> = gallery.split_text("\n\n").list().flat_map(shelf => read_shelf(shelf))
