@@ -1,5 +1,8 @@
 // An arrangement of coins, apart from where it is, how it's turned and which way over it lies.
+part proofs/codes, proofs/views
+
 import ./grid { Cell }
+import ./plane { Motion, Point, are_congruent, are_distinct, point, points }
 import ./slides
 
 pub const max_coins = 10
@@ -18,35 +21,79 @@ fn Side.depth(self, cell: Cell) -> u8 { u8(@q * cell.q + @r * cell.r + @offset) 
 // depths, which is quick to find, and only compares codes to break a tie.
 pub fn Pattern.of(coins: [Cell]) -> Pattern {
   require 1 <= coins.size <= max_coins
+  spec lying = points(coins)
+  claim if are_distinct(coins) { are_congruent(lying, result.points()) }
 
   sides = sides_around(coins)
-  (sum_q, sum_r) = (coins.sum(coin => coin.q), coins.sum(coin => coin.r))
-  var totals = [0; 6], least = Int.max_value()
-  for i, side in sides {
-    totals[i] = side.q * sum_q + side.r * sum_r + side.offset * coins.size
-    least = min(least, totals[i])
-  }
-
+  (totals, least) = total_depths(coins, sides)
   var best = [u16(0); max_coins], best_total = Int.max_value()
+  spec var chosen = (-1, -1)
   for first in 0..6 {
+    invariant if chosen.0 < 0 {
+      best_total == Int.max_value() and every i in 0..first { totals[i] != least }
+    }
+
+    invariant if chosen.0 >= 0 and are_distinct(coins) {
+      lists_view(best, lying, sides, chosen.0, chosen.1)
+    }
+
     if totals[first] != least { continue }
     (left, right) = ((first + 2) % 6, (first + 4) % 6)
     for second in [left, right] {
       if totals[second] > min(best_total, min(totals[left], totals[right])) { continue }
       codes = sorted_codes(coins, sides[first], sides[second])
+      proof view_is_image(lying, sides, first, second)
+      proof totals_are_small(lying, sides, first, second)
       if totals[second] < best_total or codes[..] < best[..] {
         (best, best_total) = (codes, totals[second])
+        spec chosen = (first, second)
       }
     }
   }
 
-  Pattern { size: u16(coins.size), codes: best }
+  pattern = Pattern { size: u16(coins.size), codes: best }
+  proof if are_distinct(coins) {
+    a_view_keeps_the_shape(pattern, lying, sides, chosen.0, chosen.1)
+  }
+
+  pattern
+}
+
+// The sum of the coins' depths from each side, and the least of those sums.
+inline fn total_depths(coins: [Cell], sides: [Side; 6]) -> ([Int; 6], Int) {
+  proved require is_hexagon(sides, points(coins))
+  claim every i in 0..6 {
+    result.0[i] == total_depth(points(coins), i, sides[i].offset)
+  }
+
+  claim result.0.has(result.1) and every total in result.0 { result.1 <= total }
+
+  (sum_q, sum_r) = (coins.sum(coin => coin.q), coins.sum(coin => coin.r))
+  var totals = [0; 6], least = Int.max_value()
+  for i, side in sides {
+    totals[i] = side.q * sum_q + side.r * sum_r + side.offset * coins.size
+    least = min(least, totals[i])
+    proof rows_add_up(coins, i)
+    proof depth_is_row(points(coins), sides, i, Point { q: sum_q, r: sum_r })
+  }
+
+  (totals, least)
 }
 
 // The six sides, in order around the hexagon.
 fn sides_around(coins: [Cell]) -> [Side; 6] {
+  claim if coins.size > 0 { is_hexagon(result, points(coins)) }
+
   var low = [Int.max_value(); 3], high = [Int.min_value(); 3]
-  for coin in coins {
+  for _done, coin in coins {
+    invariant if _done == 0 { low == [Int.max_value(); 3] and high == [Int.min_value(); 3] }
+    invariant if _done > 0 {
+      every axis in 0..3 {
+        (any at in points(coins) { row_from(axis, at) == low[axis] })
+          and (any at in points(coins) { row_from(axis, at) == high[axis] })
+      }
+    }
+
     for axis, row in [coin.q, coin.q + coin.r, coin.r] {
       low[axis] = min(low[axis], row)
       high[axis] = max(high[axis], row)
@@ -66,13 +113,49 @@ fn sides_around(coins: [Cell]) -> [Side; 6] {
 // No two codes are equal, so each one's place is the count of those below it. That has no branches
 // to mispredict, and beats a sort.
 fn sorted_codes(coins: [Cell], first: Side, second: Side) -> [u16; max_coins] {
+  spec seen = view(points(coins), first, second)
+  claim every coin in seen { has_code(coin) }
+  claim if are_distinct(seen) and coins.size <= max_coins { result[..] == listing(seen) }
+
   var codes = [u16.max_value(); 16], sorted = [u16(0); max_coins]
-  for i, coin in coins { codes[i] = 256 * u16(first.depth(coin)) + second.depth(coin) }
-  for code in codes[..coins.size] { sorted[codes.count(other => other < code)] = code }
+  for i, coin in coins {
+    invariant i <= 16
+    invariant every j in 0..i { has_code(seen[j]) and codes[j] == code_of(seen[j]) }
+    invariant every j in i..16 { codes[j] == u16.max_value() }
+
+    codes[i] = 256 * u16(first.depth(coin)) + second.depth(coin)
+  }
+
+  spec own = codes_of(seen)
+  spec goal = in_order(own)
+  prove codes[..coins.size] == own
+  proof if are_distinct(seen) {
+    codes_are_distinct(seen)
+    in_order_is_permutation(own)
+    prove every place, code in goal { codes.count(other => other < code) == place } by {
+      place_is_count(own, place)
+      prove codes[coins.size..].count(other => other < code) == 0
+    }
+  }
+
+  for _done, code in codes[..coins.size] {
+    invariant if are_distinct(seen) and coins.size <= max_coins {
+      every place in 0..max_coins {
+        sorted[place]
+          == if place < goal.size and own[.._done].has(goal[place]) { goal[place] } else { 0 }
+      }
+    }
+
+    prove goal.has(code)
+    sorted[codes.count(other => other < code)] = code
+  }
+
   sorted
 }
 
 pub fn Pattern.coins(self) -> List<Cell> {
+  claim points(result) == @points()
+
   @codes[..@size].map(code => Cell(code % 256, code / 256))
 }
 
@@ -87,4 +170,40 @@ pub fn Pattern.successors(self) -> List<Pattern> {
   })
 
   found
+}
+
+pub spec fn Pattern.points(self) -> [Point] { @codes.first_items(@size).map(code => decoded(code)) }
+
+// The coins, with their depths from two sides as coordinates.
+spec fn view(coins: [Point], first: Side, second: Side) -> [Point] {
+  coins.map(coin => Point {
+    q: second.q * coin.q + second.r * coin.r + second.offset,
+    r: first.q * coin.q + first.r * coin.r + first.offset,
+  })
+}
+
+spec fn has_code(coin: Point) -> Bool { 0 <= coin.q < 256 and 0 <= coin.r < 256 }
+
+spec fn code_of(coin: Point) -> u16 {
+  if has_code(coin) { u16(256 * coin.r + coin.q) } else { 0 }
+}
+
+spec fn codes_of(coins: [Point]) -> [u16] { coins.map(coin => code_of(coin)) }
+
+spec fn decoded(code: u16) -> Point { Point { q: code % 256, r: code / 256 } }
+
+// What a Pattern holds for coins that lie just here.
+spec fn listing(coins: [Point]) -> [u16] {
+  opaque
+  in_order(codes_of(coins)) + range_list(coins.size, max_coins).map(_ => u16(0))
+}
+
+spec fn in_order(codes: [u16]) -> [u16] {
+  claim result.strictly_sorted((a, b) => a < b)
+  claim every code in codes { result.has(code) }
+  claim every code in result { codes.has(code) }
+
+  last = codes.last() else return []
+  rest = in_order(codes[..codes.size - 1])
+  rest.filter(code => code < last) + [last] + rest.filter(code => code > last)
 }

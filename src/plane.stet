@@ -77,7 +77,7 @@ pub proof fn image_is_distinct(motion: Motion, coins: [Point]) {
   claim are_distinct(motion.image(coins))
 }
 
-pub proof fn same_members(a: [Point], b: [Point]) {
+pub proof fn same_members<T: Exact + Equal>(a: [T], b: [T]) {
   require are_distinct(a), are_distinct(b), every at in a { b.has(at) }, every at in b { a.has(at) }
   claim is_permutation(a, b)
 
@@ -87,9 +87,9 @@ pub proof fn same_members(a: [Point], b: [Point]) {
   }
 }
 
-proof fn counted_once(coins: [Point], at: Point) {
-  require are_distinct(coins)
-  claim coins.count_of(at) == Int(coins.has(at))
+proof fn counted_once<T: Exact + Equal>(items: [T], item: T) {
+  require are_distinct(items)
+  claim items.count_of(item) == Int(items.has(item))
 }
 
 pub proof fn congruent_by(motion: Motion, a: [Point], b: [Point]) {
