@@ -1,5 +1,5 @@
 // An arrangement of coins, apart from where it is, how it's turned and which way over it lies.
-part proofs/codes, proofs/views
+part proofs/codes, proofs/least, proofs/views
 
 import ./grid { Cell }
 import ./plane { Motion, Point, are_congruent, are_distinct, point, points }
@@ -22,38 +22,44 @@ fn Side.depth(self, cell: Cell) -> u8 { u8(@q * cell.q + @r * cell.r + @offset) 
 pub fn Pattern.of(coins: [Cell]) -> Pattern {
   require 1 <= coins.size <= max_coins
   spec lying = points(coins)
-  claim if are_distinct(coins) { are_congruent(lying, result.points()) }
+  claim if are_distinct(coins) { result.is_of(lying) }
 
   sides = sides_around(coins)
   (totals, least) = total_depths(coins, sides)
   var best = [u16(0); max_coins], best_total = Int.max_value()
-  spec var chosen = (-1, -1)
   for first in 0..6 {
-    invariant if chosen.0 < 0 {
-      best_total == Int.max_value() and every i in 0..first { totals[i] != least }
-    }
-
-    invariant if chosen.0 >= 0 and are_distinct(coins) {
-      lists_view(best, lying, sides, chosen.0, chosen.1)
+    invariant if are_distinct(coins) {
+      is_best_so_far((least, best_total, best), lying, sides, first, 0)
     }
 
     if totals[first] != least { continue }
     (left, right) = ((first + 2) % 6, (first + 4) % 6)
-    for second in [left, right] {
+    for _tried, second in [left, right] {
+      invariant if are_distinct(coins) {
+        is_best_so_far((least, best_total, best), lying, sides, first, _tried)
+      }
+
       if totals[second] > min(best_total, min(totals[left], totals[right])) { continue }
       codes = sorted_codes(coins, sides[first], sides[second])
-      proof view_is_image(lying, sides, first, second)
-      proof totals_are_small(lying, sides, first, second)
+      prove if are_distinct(coins) {
+        view_rank(lying, sides, first, second) == (least, totals[second], codes[..])
+          and is_a_view((least, totals[second], codes), lying, sides)
+          and totals[second] < Int.max_value()
+      } by {
+        view_is_image(lying, sides, first, second)
+        totals_are_small(lying, sides, first, second)
+      }
+
       if totals[second] < best_total or codes[..] < best[..] {
         (best, best_total) = (codes, totals[second])
-        spec chosen = (first, second)
       }
     }
   }
 
   pattern = Pattern { size: u16(coins.size), codes: best }
   proof if are_distinct(coins) {
-    a_view_keeps_the_shape(pattern, lying, sides, chosen.0, chosen.1)
+    all_views_were_tried((least, best_total, best), lying, sides)
+    the_best_view_is_the_pattern(pattern, (least, best_total, best), lying, sides)
   }
 
   pattern
@@ -170,6 +176,47 @@ pub fn Pattern.successors(self) -> List<Pattern> {
   })
 
   found
+}
+
+// Two arrangements have the same pattern just when they're one shape, wherever they lie, however
+// they're turned, whichever way over they are, and in whatever order their coins are listed.
+pub proof fn one_pattern_for_each_shape(a: [Cell], b: [Cell]) {
+  require 1 <= a.size <= max_coins, 1 <= b.size <= max_coins, are_distinct(a), are_distinct(b)
+  claim if Pattern.of(a) returns of_a and Pattern.of(b) returns of_b {
+    (of_a == of_b) == are_congruent(points(a), points(b))
+  }
+
+  prove every of_a: Pattern {
+    every of_b: Pattern {
+      if of_a.is_of(points(a)) and of_b.is_of(points(b)) {
+        (of_a == of_b) == are_congruent(points(a), points(b))
+      }
+    }
+  } by {
+    patterns_match(of_a, points(a), of_b, points(b))
+  }
+}
+
+// Of all the ways to place the coins' shape, the pattern holds the one with the lowest rank.
+pub spec fn Pattern.is_of(self, coins: [Point]) -> Bool {
+  opaque
+  @size == coins.size
+    and @codes[..] == listing(@points())
+    and are_distinct(@points())
+    and are_congruent(coins, @points())
+    and every placed: List<Point> {
+      if is_placing(coins, placed) { rank(@points()) <= rank(placed) }
+    }
+}
+
+spec fn is_placing(coins: [Point], placed: [Point]) -> Bool {
+  are_congruent(coins, placed) and every coin in placed { has_code(coin) }
+}
+
+type Rank = (Int, Int, List<u16>)
+
+spec fn rank(coins: [Point]) -> Rank {
+  (coins.sum(coin => coin.r), coins.sum(coin => coin.q), listing(coins))
 }
 
 pub spec fn Pattern.points(self) -> [Point] { @codes.first_items(@size).map(code => decoded(code)) }
