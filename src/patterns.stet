@@ -169,11 +169,14 @@ pub fn Pattern.coins(self) -> List<Cell> {
 pub fn Pattern.successors(self) -> List<Pattern> {
   coins = @coins()
   var moved = copy coins, found = List<Pattern>()
-  slides.for_each(coins, (index, stop) => {
-    moved[index] = stop
-    found.push(Pattern.of(moved))
+  for index, stops in slides.stops_by_coin(coins) {
+    for stop in stops {
+      moved[index] = stop
+      found.push(Pattern.of(moved))
+    }
+
     moved[index] = coins[index]
-  })
+  }
 
   found
 }

@@ -4,7 +4,7 @@ import ./model
 fn expect_model_moves(coins: [Cell]) {
   expected = Set.of(coins.flat_map(coin => model.stops(coins, coin).map(stop => (coin, stop))))
   var visited = Set<(Cell, Cell)>()
-  for_each(coins, (index, stop) => { visited.add((coins[index], stop)) })
+  for i, stops in stops_by_coin(coins) { visited.extend(stops.map(stop => (coins[i], stop))) }
   expect visited == expected
 
   found = with_paths(coins)
