@@ -1,8 +1,9 @@
 // An arrangement of coins, apart from where it is, how it's turned and which way over it lies.
-part proofs/codes, proofs/least, proofs/views
+part proofs/codes, proofs/least, proofs/successors, proofs/views
 
 import ./grid { Cell }
 import ./plane { Motion, Point, are_congruent, are_distinct, point, points }
+import ./rules { Slide }
 import ./slides
 
 pub const max_coins = 10
@@ -167,15 +168,36 @@ pub fn Pattern.coins(self) -> List<Cell> {
 
 // The patterns that one move can make. Some may be listed twice.
 pub fn Pattern.successors(self) -> List<Pattern> {
+  // No move that the rules allow is missed, wherever the shape lies and however it's turned.
+  claim every slide: Slide {
+    if slide.is_legal() and @is_of(slide.before()) { has_pattern_of(result, slide.after()) }
+  }
+
   coins = @coins()
+  stops = slides.stops_by_coin(coins)
   var moved = copy coins, found = List<Pattern>()
-  for index, stops in slides.stops_by_coin(coins) {
-    for stop in stops {
+  for index, coin in coins {
+    invariant moved == coins and has_outcomes(found, @points(), stops, index)
+
+    for _done, stop in stops[index] {
+      invariant moved.size == coins.size and moved.with_item_at(index, coin) == coins
+      invariant has_outcomes(found, @points(), stops, index)
+      invariant every tried in stops[index][.._done] {
+        has_outcome(found, @points(), index, point(tried))
+      }
+
       moved[index] = stop
+      prove points(moved) == @points().with_item_at(index, point(stop))
       found.push(Pattern.of(moved))
     }
 
-    moved[index] = coins[index]
+    moved[index] = coin
+  }
+
+  prove every slide: Slide {
+    if slide.is_legal() and @is_of(slide.before()) { has_pattern_of(found, slide.after()) }
+  } by {
+    no_slide_is_missed(self, stops, found, slide)
   }
 
   found
@@ -210,6 +232,10 @@ pub spec fn Pattern.is_of(self, coins: [Point]) -> Bool {
     and every placed: List<Point> {
       if is_placing(coins, placed) { rank(@points()) <= rank(placed) }
     }
+}
+
+pub spec fn has_pattern_of(found: [Pattern], coins: [Point]) -> Bool {
+  any pattern in found { pattern.is_of(coins) }
 }
 
 spec fn is_placing(coins: [Point], placed: [Point]) -> Bool {

@@ -24,6 +24,7 @@ pub spec fn turning(turns: Int) -> Motion {
 }
 
 pub spec fn Motion.apply(self, at: Point) -> Point {
+  opaque
   (q, r) = (if @is_flipped { -at.q - at.r } else { at.q }, at.r)
   turned = match @turns {
     0 => (q, r)

@@ -1,6 +1,6 @@
 // The puzzle's rules, written from the spec's words for claims to use. They share no code with the
 // program, so a slip in its rules or its search can't change what's claimed of them.
-import ./plane { Point, are_congruent }
+import ./plane { Motion, Point, are_congruent }
 
 // One coin goes along `path`, while the others stay still.
 pub spec data Slide { others: List<Point>, path: List<Point> } where path.size > 0
@@ -99,4 +99,37 @@ pub proof fn goal_may_lie_anywhere(start: [Point], goal: [Point], placed: [Point
   } by {
     plane.congruent_through(game.stage(moves), goal, placed)
   }
+}
+
+pub proof fn ends_are_free(slide: Slide) {
+  require slide.is_legal()
+  claim not slide.others.has(slide.from()) and not slide.before().has(slide.to())
+
+  prove is_step(slide.others, slide.path[0], slide.path[1])
+}
+
+pub spec fn Slide.moved(self, motion: Motion) -> Slide {
+  Slide { others: motion.image(@others), path: motion.image(@path) }
+}
+
+pub proof fn rules_are_the_same_everywhere(slide: Slide, motion: Motion) {
+  require slide.is_legal()
+
+  spec moved = slide.moved(motion)
+  claim moved.is_legal()
+  claim moved.before() == motion.image(slide.before())
+    and moved.after() == motion.image(slide.after())
+
+  prove every i in 1..slide.path.size {
+    is_step(moved.others, moved.path[i - 1], moved.path[i])
+  } by {
+    a_step_can_be_moved(motion, slide.others, slide.path[i - 1], slide.path[i])
+  }
+
+  prove rests_against_two(moved.others, moved.to())
+}
+
+proof fn a_step_can_be_moved(motion: Motion, others: [Point], from: Point, to: Point) {
+  require is_step(others, from, to)
+  claim is_step(motion.image(others), motion.apply(from), motion.apply(to))
 }

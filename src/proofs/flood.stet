@@ -111,7 +111,7 @@ proof fn lifting_a_coin(board: Board, slide: Slide) {
   claim 0 <= start < board.squares.size
     and shows(board.squares.with_item_at(start, Square.free), board.frame(), slide.others)
 
-  prove rules.is_step(slide.others, slide.path[0], slide.path[1])
+  rules.ends_are_free(slide)
   prove board.coins.has(slide.from())
   prove every at: Point {
     slide.others.has(at) == (board.coins.has(at) and at != slide.from())
