@@ -31,7 +31,15 @@ pub fn Cell.touches(self, other: Cell) -> Bool {
 }
 
 // Swaps left and right.
-pub fn mirror_image(coins: [Cell]) -> List<Cell> { coins.map(coin => coin.mirrored()) }
+pub fn mirror_image(coins: [Cell]) -> List<Cell> {
+  claim plane.are_congruent(points(result), points(coins))
+
+  mirrored = coins.map(coin => coin.mirrored())
+  spec flip = Motion { ..plane.turning(0), is_flipped: true }
+  prove flip.image(points(mirrored)) == points(coins)
+  proof plane.congruent_by(flip, points(mirrored), points(coins))
+  mirrored
+}
 
 // The most coins that `shape` can cover when it's turned and shifted, but not turned over.
 pub fn best_overlap(coins: [Cell], shape: [Cell]) -> Int {

@@ -5,7 +5,7 @@ import ./grid { Cell }
 import ./moves { Move }
 import ./patterns { Pattern }
 import ./plane { are_distinct, points }
-import ./rules { can_make }
+import ./rules { can_make, needs_at_least }
 import ./search
 import ./shapes { CoinCount, Shape }
 
@@ -28,6 +28,8 @@ pub type Puzzle {
   claim solves(@answer, @start.coins, @goal.coins)
   // The printed count is enough, by the spec's rules.
   claim can_make(points(@start.coins), points(@goal.coins), @answer.size)
+  // Nobody can beat it, wherever the goal ends up and however it's turned.
+  claim needs_at_least(points(@start.coins), points(@goal.coins), @answer.size)
 
 // Whether each move is legal in its turn, and together they make the goal.
 fn solves(answer: [Move], start: [Cell], goal: [Cell]) -> Bool {
@@ -64,7 +66,16 @@ fn solves(answer: [Move], start: [Cell], goal: [Cell]) -> Bool {
 
 // The search stops at the goal or its mirror image, whichever is nearer. The card shows that one.
 fn Puzzle.new(start: Shape, goal: Shape, take answer: List<Move>) -> Puzzle {
-  for coins in [goal.coins, grid.mirror_image(goal.coins)] {
+  proved require needs_at_least(points(start.coins), points(goal.coins), answer.size)
+
+  mirrored = grid.mirror_image(goal.coins)
+  prove every fewer in 0..answer.size {
+    not can_make(points(start.coins), points(mirrored), fewer)
+  } by {
+    rules.goal_may_lie_anywhere(points(start.coins), points(mirrored), points(goal.coins), fewer)
+  }
+
+  for coins in [goal.coins, mirrored] {
     if solves(answer, start.coins, coins) {
       return Puzzle { start, goal: Shape { name: goal.name, coins }, answer }
     }

@@ -69,6 +69,10 @@ pub spec fn can_make(start: [Point], goal: [Point], moves: Int) -> Bool {
   any game: Game { game.makes(start, goal, moves) }
 }
 
+pub spec fn needs_at_least(start: [Point], goal: [Point], moves: Int) -> Bool {
+  every fewer in 0..moves { not can_make(start, goal, fewer) }
+}
+
 pub proof fn no_moves(start: [Point]) {
   claim can_make(start, start, 0)
 

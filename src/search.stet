@@ -2,6 +2,8 @@
 import ./grid { Cell }
 import ./moves { Move }
 import ./patterns { Pattern }
+import ./plane { Point, points }
+import ./rules { Game, Slide, needs_at_least }
 import ./slides
 
 data Visit { moves: Int, parent: Int }
@@ -9,22 +11,19 @@ data Visit { moves: Int, parent: Int }
 // The patterns that were found, nearest first. A parent is a position in this map.
 pub type Search { visits: Map<Pattern, Visit> }
   claim is_tree(@visits)
+  // No game that keeps the rules gets to a pattern in fewer moves than the search says.
+  claim every game: Game { not is_shortcut(@visits, game) }
 
 // Tries every move from the nearest `budget` patterns. Stopping there leaves far patterns unfound,
 // but never gives a wrong distance for one that was found.
 pub fn explore(start: Pattern, max_moves: Int, budget: Int) -> Search {
-  // No series of moves gets to a pattern in fewer than the search says.
-  claim every route: List<Pattern> {
-    if is_route(start, route) and result.visits.get(route[route.size - 1]) is some(visit) {
-      visit.moves <= route.size - 1
-    }
-  }
+  claim result.start() == start
 
   var visits = Map<Pattern, Visit>(), done = 0
   visits[start] = Visit { moves: 0, parent: 0 }
   while done < visits.size and done < budget and visits.value_at(done).moves < max_moves {
     // This is why the search may stop after any pattern.
-    invariant is_explored(visits, start, done)
+    invariant visits.size > 0 and visits.key_at(0) == start and is_explored(visits, done)
     invariant is_tree(visits)
 
     visit = Visit { moves: visits.value_at(done).moves + 1, parent: done }
@@ -32,13 +31,7 @@ pub fn explore(start: Pattern, max_moves: Int, budget: Int) -> Search {
     done += 1
   }
 
-  prove every route: List<Pattern> {
-    if is_route(start, route) and visits.get(route[route.size - 1]) is some(visit) {
-      visit.moves <= route.size - 1
-    }
-  } by {
-    no_shortcut(visits, start, done, route, route.size - 1)
-  }
+  prove every game: Game { not is_shortcut(visits, game) } by { no_shortcut(visits, done, game) }
 
   Search { visits }
 }
@@ -54,6 +47,11 @@ fn add_new(edit visits: Map<Pattern, Visit>, found: [Pattern], visit: Visit) {
 pub fn Search.answer(self, start: [Cell], goal: Pattern) -> List<Move>? {
   // It has just as many moves as the search says.
   claim result?.size == @visits.get(goal)?.moves
+  claim if result is some(answer) and @start().is_of(points(start)) {
+    every shape: List<Point> {
+      if goal.is_of(shape) { needs_at_least(points(start), shape, answer.size) }
+    }
+  }
 
   var at = try @visits.position(goal), stages = List<Pattern>()
   while at != 0 {
@@ -74,8 +72,18 @@ pub fn Search.answer(self, start: [Cell], goal: Pattern) -> List<Move>? {
     answer.push(move)
   }
 
+  prove every shape: List<Point> {
+    if @start().is_of(points(start)) and goal.is_of(shape) {
+      needs_at_least(points(start), shape, @visits[goal].moves)
+    }
+  } by {
+    distance_is_least(self, points(start), goal, shape)
+  }
+
   answer
 }
+
+pub spec fn Search.start(self) -> Pattern { @visits.key_at(0) }
 
 // The start comes first, and each other pattern is one move further than its parent.
 spec fn is_tree(visits: Map<Pattern, Visit>) -> Bool {
@@ -85,10 +93,13 @@ spec fn is_tree(visits: Map<Pattern, Visit>) -> Bool {
   }
 }
 
-spec fn is_route(start: Pattern, route: [Pattern]) -> Bool {
-  route.size > 0
-    and route[0] == start
-    and every i in 1..route.size { route[i - 1].successors().has(route[i]) }
+spec fn is_shortcut(visits: Map<Pattern, Visit>, game: Game) -> Bool {
+  require visits.size > 0
+
+  moves = game.slides.size
+  game.is_legal()
+    and visits.key_at(0).is_of(game.start)
+    and any pattern, visit in visits { pattern.is_of(game.stage(moves)) and moves < visit.moves }
 }
 
 // The earlier entries are unchanged, and each new one has this visit.
@@ -101,18 +112,21 @@ spec fn extends(visits: Map<Pattern, Visit>, earlier: Map<Pattern, Visit>, visit
     and every pattern, before in earlier { visits.get(pattern) == before }
 }
 
-spec fn is_within(visits: Map<Pattern, Visit>, pattern: Pattern, moves: Int) -> Bool {
-  visits.get(pattern) is some(visit) and visit.moves <= moves
+spec fn is_within(visits: Map<Pattern, Visit>, coins: [Point], moves: Int) -> Bool {
+  any i in 0..visits.size {
+    visits.key_at(i).is_of(coins) and visits.value_at(i).moves <= moves
+  }
 }
 
 // The first `done` patterns have had all their moves tried, and nothing is more than one move
 // further than a pattern that's still waiting.
-spec fn is_explored(visits: Map<Pattern, Visit>, start: Pattern, done: Int) -> Bool {
+spec fn is_explored(visits: Map<Pattern, Visit>, done: Int) -> Bool {
   0 <= done <= visits.size
-    and is_within(visits, start, 0)
     and every i in 0..done {
-      every next in visits.key_at(i).successors() {
-        is_within(visits, next, visits.value_at(i).moves + 1)
+      every slide: Slide {
+        if slide.is_legal() and visits.key_at(i).is_of(slide.before()) {
+          is_within(visits, slide.after(), visits.value_at(i).moves + 1)
+        }
       }
     }
     and every i in 0..visits.size {
@@ -123,17 +137,49 @@ spec fn is_explored(visits: Map<Pattern, Visit>, start: Pattern, done: Int) -> B
     }
 }
 
-// A route either stays among the patterns that were found, or has gone further than all of them.
-proof fn no_shortcut(
-  visits: Map<Pattern, Visit>,
-  start: Pattern,
-  done: Int,
-  route: [Pattern],
-  moves: Int,
-) {
-  require is_explored(visits, start, done), is_route(start, route), 0 <= moves < route.size
-  claim is_within(visits, route[moves], moves)
+// A game either stays among the patterns that were found, or has gone further than all of them.
+proof fn search_keeps_up(visits: Map<Pattern, Visit>, done: Int, game: Game, moves: Int) {
+  require is_tree(visits), is_explored(visits, done), visits.key_at(0).is_of(game.start)
+  require game.is_legal(), 0 <= moves <= game.slides.size
+  claim is_within(visits, game.stage(moves), moves)
     or every j in 0..visits.size { visits.value_at(j).moves <= moves }
 
-  if moves > 0 { no_shortcut(visits, start, done, route, moves - 1) }
+  if moves == 0 { return }
+  search_keeps_up(visits, done, game, moves - 1)
+  (coins, slide) = (game.stage(moves - 1), game.slides[moves - 1])
+  prove every pattern: Pattern {
+    if pattern.is_of(coins) { pattern.is_of(slide.before()) }
+  } by {
+    patterns.pattern_goes_with_shape(pattern, coins, slide.before())
+  }
+}
+
+proof fn no_shortcut(visits: Map<Pattern, Visit>, done: Int, game: Game) {
+  require is_tree(visits), is_explored(visits, done)
+  claim not is_shortcut(visits, game)
+
+  if not game.is_legal() or not visits.key_at(0).is_of(game.start) { return }
+  search_keeps_up(visits, done, game, game.slides.size)
+  end = game.stage(game.slides.size)
+  prove every a: Pattern {
+    every b: Pattern {
+      if a.is_of(end) and b.is_of(end) { a == b }
+    }
+  } by {
+    patterns.only_one_pattern(a, b, end)
+  }
+}
+
+proof fn distance_is_least(search: Search, start: [Point], goal: Pattern, shape: [Point]) {
+  require search.start().is_of(start), goal.is_of(shape), search.visits.has(goal)
+  claim needs_at_least(start, shape, search.visits[goal].moves)
+
+  prove every game: Game {
+    if game.makes(start, shape, game.slides.size) { game.slides.size >= search.visits[goal].moves }
+  } by {
+    end = game.stage(game.slides.size)
+    plane.congruent_both_ways(end, shape)
+    patterns.pattern_goes_with_shape(goal, shape, end)
+    prove not is_shortcut(search.visits, game)
+  }
 }
