@@ -1,13 +1,30 @@
 // Lays out sheets of cards. Lengths are in millimeters, and a sheet fits both A4 and Letter paper.
 import markup
 import ./drawing { Rect, number }
+import ./plane { points }
 import ./puzzles { Puzzle }
+import ./rules { can_make, needs_at_least }
 
 const card_width = 95
 const card_height = 127
 const max_coin_width = 12.0
 
 pub fn title(puzzle: Puzzle) -> Text { "{puzzle.start.name} to {puzzle.goal.name}" }
+
+// The words on a card's banner, and in the list of puzzles.
+pub fn move_count(puzzle: Puzzle) -> Text {
+  spec start = points(puzzle.start.coins)
+  spec goal = points(puzzle.goal.coins)
+
+  // The printed move count is the smallest possible.
+  claim any moves: Int {
+    result == "{moves} moves"
+      and can_make(start, goal, moves)
+      and needs_at_least(start, goal, moves)
+  }
+
+  "{puzzle.answer.size} moves"
+}
 
 pub fn puzzle_sheet(all: [Puzzle], seed: Int) -> Text { sheet(all, seed, "Puzzle", challenge) }
 
@@ -53,7 +70,7 @@ fn challenge(puzzle: Puzzle) -> Html {
     <text transform='translate(8 38) rotate(-90)' font-size='3' letter-spacing='0.6'>START</text>
     {drawing.centered(drawing.coins(puzzle.start.coins, :silver), start, upper, scale)}
     <polygon points='34.5,57.5 60.5,57.5 60.5,64 47.5,67.5 34.5,64'/>
-    <text x='47.5' y='63.2' font-size='4.4' font-weight='bold' fill='white'>{puzzle.answer.size} moves</text>
+    <text x='47.5' y='63.2' font-size='4.4' font-weight='bold' fill='white'>{move_count(puzzle)}</text>
     <text transform='translate(8 87) rotate(-90)' font-size='3' letter-spacing='0.6'>GOAL</text>
     {drawing.centered(drawing.coins(puzzle.goal.coins, :gold), goal, lower, scale)}
     <text x='47.5' y='109.5' font-size='3' font-style='italic'>Only {puzzle.out_of_place().with_noun("coin is", "coins are")} out of place, but there's no shorter way.</text>

@@ -23,7 +23,7 @@ fn run(options: Options) {
   io.save("{folder}/{name}-answers.svg", cards.answer_sheet(sheet, options.seed))
 
   for i, puzzle in sheet {
-    Console.print("{i + 1}. {cards.title(puzzle)} in {puzzle.answer.size} moves")
+    Console.print("{i + 1}. {cards.title(puzzle)} in {cards.move_count(puzzle)}")
   }
 
   Console.print("Saved {name}-cards.svg and {name}-answers.svg")

@@ -26,9 +26,9 @@ pub type Puzzle {
   pub readonly answer: List<Move>,
 }
   claim solves(@answer, @start.coins, @goal.coins)
-  // The printed count is enough, by the spec's rules.
+  // That many moves are enough, by the spec's rules.
   claim can_make(points(@start.coins), points(@goal.coins), @answer.size)
-  // Nobody can beat it, wherever the goal ends up and however it's turned.
+  // No fewer will do, wherever the goal ends up and however it's turned.
   claim needs_at_least(points(@start.coins), points(@goal.coins), @answer.size)
 
 // Whether each move is legal in its turn, and together they make the goal.
