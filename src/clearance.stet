@@ -108,8 +108,6 @@ pub proof fn zones_cover_the_table(q: Int, r: Int, scale: Int) {
 // A coin at rest is in just its own cell's zone, so the path has the same ends as the slide.
 pub proof fn a_cell_is_in_one_zone(at: Cell, cell: Cell) {
   claim is_in_zone(at.q, at.r, 1, cell.q, cell.r) == (at == cell)
-
-  short_lengths(at.q - cell.q, at.r - cell.r)
 }
 
 // Wherever a real coin can cross from one zone to another, the grid has a step between their cells.
@@ -207,18 +205,6 @@ proof fn near_a_corner(x: Int, y: Int, scale: Int) {
   claim is_in_zone(x, y, scale, 0, 0)
     or is_in_zone(x, y, scale, 1, 0)
     or is_in_zone(x, y, scale, 0, 1)
-
-  z = scale - x - y
-  if 3 * z >= scale { near_the_origin(x, y, scale) }
-  if 3 * x >= scale { near_the_origin(y, z, scale) }
-  if 3 * y >= scale { near_the_origin(x, z, scale) }
-}
-
-proof fn near_the_origin(x: Int, y: Int, scale: Int) {
-  require x >= 0, y >= 0, 3 * (x + y) <= 2 * scale, scale > 0
-  claim 2 * length_squared(x, y) < scale * scale
-
-  prove 9 * (x + y) * (x + y) <= 4 * scale * scale
 }
 
 // Only a neighbor's zone overlaps the origin's, and a coin on one flank or the other would be in

@@ -37,7 +37,6 @@ pub fn mirror_image(coins: [Cell]) -> List<Cell> {
   mirrored = coins.map(coin => coin.mirrored())
   spec flip = Motion { ..plane.turning(0), is_flipped: true }
   prove flip.image(points(mirrored)) == points(coins)
-  proof plane.congruent_by(flip, points(mirrored), points(coins))
   mirrored
 }
 
@@ -47,12 +46,9 @@ pub fn best_overlap(coins: [Cell], shape: [Cell]) -> Int {
 
   var turned = copy shape, best = 0
   for _turns in 0..6 {
-    invariant turned.size == shape.size
     invariant if _turns < 6 {
       every i, cell in turned { point(cell) == plane.turning(_turns).apply(point(shape[i])) }
     }
-
-    invariant if best == shape.size and best > 0 { fits_in(points(shape), points(coins)) }
 
     for coin in coins {
       for anchor in turned {

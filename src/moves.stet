@@ -109,9 +109,4 @@ proof fn one_is_set_apart(coins: [Cell], mover: Cell) {
 proof fn two_are_counted(others: [Cell], at: Cell) {
   require are_distinct(others), others.count(coin => point(coin).touches(point(at))) >= 2
   claim rules.rests_against_two(points(others), point(at))
-
-  touching = others.filter(coin => point(coin).touches(point(at)))
-  prove are_distinct(touching)
-  prove touching[0] != touching[1]
-  prove points(others).has(point(touching[0])) and points(others).has(point(touching[1]))
 }

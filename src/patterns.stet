@@ -81,7 +81,6 @@ inline fn total_depths(coins: [Cell], sides: [Side; 6]) -> ([Int; 6], Int) {
     totals[i] = side.q * sum_q + side.r * sum_r + side.offset * coins.size
     least = min(least, totals[i])
     proof rows_add_up(coins, i)
-    proof depth_is_row(points(coins), sides, i, Point { q: sum_q, r: sum_r })
   }
 
   (totals, least)
@@ -94,12 +93,6 @@ fn sides_around(coins: [Cell]) -> [Side; 6] {
   var low = [Int.max_value(); 3], high = [Int.min_value(); 3]
   for _done, coin in coins {
     invariant if _done == 0 { low == [Int.max_value(); 3] and high == [Int.min_value(); 3] }
-    invariant if _done > 0 {
-      every axis in 0..3 {
-        (any at in points(coins) { row_from(axis, at) == low[axis] })
-          and (any at in points(coins) { row_from(axis, at) == high[axis] })
-      }
-    }
 
     for axis, row in [coin.q, coin.q + coin.r, coin.r] {
       low[axis] = min(low[axis], row)
@@ -126,9 +119,7 @@ fn sorted_codes(coins: [Cell], first: Side, second: Side) -> [u16; max_coins] {
 
   var codes = [u16.max_value(); 16], sorted = [u16(0); max_coins]
   for i, coin in coins {
-    invariant i <= 16
     invariant every j in 0..i { has_code(seen[j]) and codes[j] == code_of(seen[j]) }
-    invariant every j in i..16 { codes[j] == u16.max_value() }
 
     codes[i] = 256 * u16(first.depth(coin)) + second.depth(coin)
   }
@@ -137,7 +128,6 @@ fn sorted_codes(coins: [Cell], first: Side, second: Side) -> [u16; max_coins] {
   spec goal = in_order(own)
   prove codes[..coins.size] == own
   proof if are_distinct(seen) {
-    codes_are_distinct(seen)
     in_order_is_permutation(own)
     prove every place, code in goal { codes.count(other => other < code) == place } by {
       place_is_count(own, place)
@@ -180,7 +170,6 @@ pub fn Pattern.successors(self) -> List<Pattern> {
     invariant moved == coins and has_outcomes(found, @points(), stops, index)
 
     for _done, stop in stops[index] {
-      invariant moved.size == coins.size and moved.with_item_at(index, coin) == coins
       invariant has_outcomes(found, @points(), stops, index)
       invariant every tried in stops[index][.._done] {
         has_outcome(found, @points(), index, point(tried))

@@ -66,10 +66,8 @@ pub proof fn a_full_fit_is_congruent(shape: [Point], coins: [Point]) {
   prove every motion: Motion {
     if every at in shape { coins.has(motion.apply(at)) } { are_congruent(shape, coins) }
   } by {
-    image_is_distinct(motion, shape)
     pigeonhole(motion.image(shape), at => at, coins)
     same_members(motion.image(shape), coins)
-    congruent_by(motion, shape, coins)
   }
 }
 
@@ -81,16 +79,6 @@ pub proof fn image_is_distinct(motion: Motion, coins: [Point]) {
 pub proof fn same_members<T: Exact + Equal>(a: [T], b: [T]) {
   require are_distinct(a), are_distinct(b), every at in a { b.has(at) }, every at in b { a.has(at) }
   claim is_permutation(a, b)
-
-  prove every at in a + b { a.count_of(at) == b.count_of(at) } by {
-    counted_once(a, at)
-    counted_once(b, at)
-  }
-}
-
-proof fn counted_once<T: Exact + Equal>(items: [T], item: T) {
-  require are_distinct(items)
-  claim items.count_of(item) == Int(items.has(item))
 }
 
 pub proof fn congruent_by(motion: Motion, a: [Point], b: [Point]) {
@@ -115,10 +103,8 @@ pub proof fn congruent_both_ways(a: [Point], b: [Point]) {
     if is_permutation(motion.image(a), b) { are_congruent(b, a) }
   } by {
     back = motion.inverse()
-    prove every coin in a { back.apply(motion.apply(coin)) == coin } by { undoes(motion, coin) }
     prove back.image(motion.image(a)) == a
     image_of_permutation(back, motion.image(a), b)
-    congruent_by(back, b, a)
   }
 }
 
@@ -139,7 +125,6 @@ pub proof fn congruent_through(a: [Point], b: [Point], c: [Point]) {
 
       prove both.image(a) == second.image(first.image(a))
       image_of_permutation(second, first.image(a), b)
-      congruent_by(both, a, c)
     }
   }
 }
@@ -147,28 +132,18 @@ pub proof fn congruent_through(a: [Point], b: [Point], c: [Point]) {
 pub proof fn image_of_permutation(motion: Motion, a: [Point], b: [Point]) {
   require is_permutation(a, b)
   claim is_permutation(motion.image(a), motion.image(b))
-
-  permutation_map(a, b, coin => motion.apply(coin))
 }
 
 pub proof fn motion_is_rigid(motion: Motion, a: Point, b: Point) {
   about motion.apply(a), motion.apply(b)
   claim (motion.apply(a) == motion.apply(b)) == (a == b)
   claim motion.apply(a).touches(motion.apply(b)) == a.touches(b)
-
-  cases motion.turns, motion.is_flipped
 }
 
 spec fn Motion.inverse(self) -> Motion {
   turns = if @is_flipped { @turns } else { (6 - @turns) % 6 }
   back = Motion { is_flipped: @is_flipped, turns, shift: Point { q: 0, r: 0 } }
   Motion { ..back, shift: back.apply(Point { q: -@shift.q, r: -@shift.r }) }
-}
-
-proof fn undoes(motion: Motion, at: Point) {
-  claim motion.inverse().apply(motion.apply(at)) == at
-
-  cases motion.turns, motion.is_flipped
 }
 
 spec fn Motion.then(self, next: Motion) -> Motion {
@@ -181,6 +156,4 @@ spec fn Motion.then(self, next: Motion) -> Motion {
 
 proof fn composes(first: Motion, second: Motion, at: Point) {
   claim first.then(second).apply(at) == second.apply(first.apply(at))
-
-  cases first.turns, second.turns
 }

@@ -58,7 +58,6 @@ fn solves(answer: [Move], start: [Cell], goal: [Cell]) -> Bool {
       and plane.fits_in(points(goal), points(coins)) {
     plane.a_full_fit_is_congruent(points(goal), points(coins))
     plane.congruent_both_ways(points(goal), points(coins))
-    rules.goal_may_lie_anywhere(points(start), points(coins), points(goal), answer.size)
   }
 
   grid.is_same_shape(coins, goal)

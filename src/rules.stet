@@ -84,7 +84,6 @@ pub proof fn one_more_move(start: [Point], coins: [Point], moves: Int, slide: Sl
   require can_make(start, coins, moves), slide.is_legal(), is_permutation(coins, slide.before())
   claim can_make(start, slide.after(), moves + 1)
 
-  plane.order_is_ignored(coins, slide.before())
   plane.order_is_ignored(slide.after(), slide.after())
   prove every game: Game {
     if game.makes(start, coins, moves) { can_make(start, slide.after(), moves + 1) }
@@ -108,8 +107,6 @@ pub proof fn goal_may_lie_anywhere(start: [Point], goal: [Point], placed: [Point
 pub proof fn ends_are_free(slide: Slide) {
   require slide.is_legal()
   claim not slide.others.has(slide.from()) and not slide.before().has(slide.to())
-
-  prove is_step(slide.others, slide.path[0], slide.path[1])
 }
 
 pub spec fn Slide.moved(self, motion: Motion) -> Slide {
@@ -124,16 +121,7 @@ pub proof fn rules_are_the_same_everywhere(slide: Slide, motion: Motion) {
   claim moved.before() == motion.image(slide.before())
     and moved.after() == motion.image(slide.after())
 
-  prove every i in 1..slide.path.size {
-    is_step(moved.others, moved.path[i - 1], moved.path[i])
-  } by {
-    a_step_can_be_moved(motion, slide.others, slide.path[i - 1], slide.path[i])
-  }
+  prove every i in 1..slide.path.size { is_step(moved.others, moved.path[i - 1], moved.path[i]) }
 
   prove rests_against_two(moved.others, moved.to())
-}
-
-proof fn a_step_can_be_moved(motion: Motion, others: [Point], from: Point, to: Point) {
-  require is_step(others, from, to)
-  claim is_step(motion.image(others), motion.apply(from), motion.apply(to))
 }

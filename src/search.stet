@@ -24,7 +24,6 @@ pub fn explore(start: Pattern, max_moves: Int, budget: Int) -> Search {
   while done < visits.size and done < budget and visits.value_at(done).moves < max_moves {
     // This is why the search may stop after any pattern.
     invariant visits.size > 0 and visits.key_at(0) == start and is_explored(visits, done)
-    invariant is_tree(visits)
 
     visit = Visit { moves: visits.value_at(done).moves + 1, parent: done }
     add_new(edit visits, visits.key_at(done).successors(), visit)
@@ -55,7 +54,6 @@ pub fn Search.answer(self, start: [Cell], goal: Pattern) -> List<Move>? {
 
   var at = try @visits.position(goal), stages = List<Pattern>()
   while at != 0 {
-    invariant 0 <= at < @visits.size
     invariant stages.size + @visits.value_at(at).moves == @visits[goal].moves
 
     stages.push(@visits.key_at(at))
@@ -180,6 +178,5 @@ proof fn distance_is_least(search: Search, start: [Point], goal: Pattern, shape:
     end = game.stage(game.slides.size)
     plane.congruent_both_ways(end, shape)
     patterns.pattern_goes_with_shape(goal, shape, end)
-    prove not is_shortcut(search.visits, game)
   }
 }

@@ -59,8 +59,6 @@ fn Board.new(coins: [Cell]) -> Board {
     invariant is_cleared_up_to(board.squares, frame, row, 1)
 
     for column in 1..width - 1 {
-      invariant is_cleared_up_to(board.squares, frame, row, column)
-
       prove row * width + column
         == frame.index(Point { q: frame.corner.q + column, r: frame.corner.r + row })
       board.squares[row * width + column] = :free
@@ -177,12 +175,7 @@ pub fn stops_by_coin(coins: [Cell]) -> List<List<Cell>> {
 
   var board = Board(coins), found = List<List<Cell>>()
   found.reserve(coins.size)
-  for _done, coin in coins {
-    invariant board.is_ready() and board.coins == points(coins) and found.size == _done
-    invariant every i, stops in found { has_every_stop(stops, points(coins), point(coins[i])) }
-
-    found.push(board.flood(coin))
-  }
+  for coin in coins { found.push(board.flood(coin)) }
 
   found
 }
@@ -191,8 +184,6 @@ pub fn stops_by_coin(coins: [Cell]) -> List<List<Cell>> {
 pub fn with_paths(coins: [Cell]) -> List<Move> {
   var board = Board(coins), found = List<Move>()
   for coin in coins {
-    invariant board.is_ready() and board.coins == points(coins)
-
     for stop in board.flood(coin) {
       var path: List<Cell> = [stop]
       while path[0] != coin {

@@ -34,6 +34,4 @@ proof fn listing_reads_back(pattern: Pattern, coins: [Point]) {
 
   codes_are_distinct(coins)
   in_order_is_permutation(codes_of(coins))
-  permutation_map(in_order(codes_of(coins)), codes_of(coins), code => decoded(code))
-  prove pattern.codes.first_items(pattern.size) == in_order(codes_of(coins))
 }

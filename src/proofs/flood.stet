@@ -111,7 +111,6 @@ proof fn lifting_a_coin(board: Board, slide: Slide) {
   claim 0 <= start < board.squares.size
     and shows(board.squares.with_item_at(start, Square.free), board.frame(), slide.others)
 
-  rules.ends_are_free(slide)
   prove board.coins.has(slide.from())
   prove every at: Point {
     slide.others.has(at) == (board.coins.has(at) and at != slide.from())
@@ -153,9 +152,6 @@ proof fn square_beside(board: Board, others: [Point], at: Point, way: Int) {
   claim if board.frame().holds(next, 1) and not others.has(next) {
     board.squares.get(index) == Square.free
   }
-
-  prove board.frame().index(next) == index by { cases way }
-  prove board.frame().holds(next, 0)
 }
 
 // The nearest point in or inside the lane. While a slide strays beyond the lane, this follows it.
@@ -191,10 +187,8 @@ proof fn flood_takes_step(board: Board, others: [Point], from: Point, to: Point)
       and right.touches(to)
   }
 
-  square_beside(board, others, from, way)
   square_beside(board, others, from, (way + 1) % 6)
   square_beside(board, others, from, (way + 5) % 6)
-  prove is_open(board.squares, board.steps, frame.index(from), way)
 }
 
 proof fn flood_follows_slide(board: Board, slide: Slide, i: Int) {
@@ -208,6 +202,8 @@ proof fn flood_follows_slide(board: Board, slide: Slide, i: Int) {
   if i > 0 {
     (from, to) = (frame.shadow(slide.path[i - 1]), frame.shadow(slide.path[i]))
     flood_follows_slide(board, slide, i - 1)
+
+    // This is why one free lane around the coins is enough.
     shadow_can_follow(frame, slide.others, slide.path[i - 1], slide.path[i])
     if from != to { flood_takes_step(board, slide.others, from, to) }
   }

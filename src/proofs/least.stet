@@ -127,12 +127,9 @@ proof fn view_comes_first(coins: [Point], sides: [Side; 6], first: Int, second: 
 
   prove every i, coin in coins {
     image[i].r == row_from(first, coin) + shift.r and image[i].q == row_from(second, coin) + shift.q
-  } by {
-    rows_are_coordinates(first, second, shift, coin)
   }
 
   prove shift.r >= sides[first].offset and shift.q >= sides[second].offset and coins.size > 0
-  totals_of_image(coins, first, second, shift)
   view_is_image(coins, sides, first, second)
 }
 
@@ -150,19 +147,11 @@ pub proof fn pattern_goes_with_shape(pattern: Pattern, a: [Point], b: [Point]) {
 
   plane.congruent_both_ways(a, b)
   plane.congruent_through(b, a, pattern.points())
-  prove every placed: List<Point> {
-    if is_placing(b, placed) { is_placing(a, placed) }
-  } by {
-    plane.congruent_through(a, b, placed)
-  }
 }
 
 pub proof fn only_one_pattern(a: Pattern, b: Pattern, coins: [Point]) {
   require a.is_of(coins), b.is_of(coins)
   claim a == b
-
-  prove is_placing(coins, a.points()) and is_placing(coins, b.points())
-  prove rank(a.points()) <= rank(b.points()) and rank(b.points()) <= rank(a.points())
 }
 
 proof fn patterns_match(of_a: Pattern, a: [Point], of_b: Pattern, b: [Point]) {

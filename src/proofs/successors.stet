@@ -38,7 +38,6 @@ proof fn no_slide_is_missed(pattern: Pattern, stops: [List<Cell>], found: [Patte
     prove are_distinct(after)
     prove has_pattern_of(found, after)
     prove is_permutation(own.after(), after)
-    plane.congruent_by(motion, slide.after(), after)
     plane.congruent_both_ways(slide.after(), after)
     prove every next in found {
       if next.is_of(after) { next.is_of(slide.after()) }

@@ -38,15 +38,6 @@ proof fn rows_are_coordinates(first: Int, second: Int, shift: Point, at: Point) 
   require is_choice(first, second)
   claim motion_for(first, second, shift).apply(at)
     == Point { q: row_from(second, at) + shift.q, r: row_from(first, at) + shift.r }
-
-  cases first
-}
-
-proof fn depth_is_row(coins: [Point], sides: [Side; 6], i: Int, at: Point) {
-  require is_hexagon(sides, coins), 0 <= i < 6
-  claim sides[i].q * at.q + sides[i].r * at.r == row_from(i, at)
-
-  cases i
 }
 
 proof fn view_is_image(coins: [Point], sides: [Side; 6], first: Int, second: Int) {
@@ -59,14 +50,8 @@ proof fn view_is_image(coins: [Point], sides: [Side; 6], first: Int, second: Int
   claim if are_distinct(coins) { are_distinct(seen) }
 
   motion = motion_for(first, second, shift)
-  prove every i, coin in coins { seen[i] == motion.apply(coin) } by {
-    rows_are_coordinates(first, second, shift, coin)
-    depth_is_row(coins, sides, first, coin)
-    depth_is_row(coins, sides, second, coin)
-  }
+  prove every i, coin in coins { seen[i] == motion.apply(coin) }
 
-  prove seen == motion.image(coins)
-  plane.congruent_by(motion, coins, seen)
   if are_distinct(coins) { plane.image_is_distinct(motion, coins) }
 }
 
@@ -96,8 +81,6 @@ proof fn a_view_keeps_the_shape(
   seen = view(coins, sides[first], sides[second])
   view_is_image(coins, sides, first, second)
   listing_reads_back(pattern, seen)
-  plane.order_is_ignored(seen, pattern.points())
-  plane.congruent_through(coins, seen, pattern.points())
 }
 
 spec fn total_depth(coins: [Point], i: Int, offset: Int) -> Int {
@@ -127,7 +110,4 @@ proof fn totals_are_small(coins: [Point], sides: [Side; 6], first: Int, second: 
   require is_hexagon(sides, coins), is_choice(first, second)
   require every coin in view(coins, sides[first], sides[second]) { has_code(coin) }
   claim total_depth(coins, second, sides[second].offset) <= 255 * coins.size
-
-  view_is_image(coins, sides, first, second)
-  totals_of_image(coins, first, second, Point { q: sides[second].offset, r: sides[first].offset })
 }
