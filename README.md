@@ -23,21 +23,51 @@ The shapes are drawn in [src/shapes.txt](src/shapes.txt), where you can add your
 
 ## How sure is it?
 
+The proofs are about the rules in [src/rules.stet](src/rules.stet), for coins on a triangular grid
+that has no edge. They cover every run that finishes, and don't show that a run will.
+
 **Proved**
-- A move that the rules accept shifts one coin, leaves the rest where they are, and ends touching at
-  least two others.
+- The move count is the smallest possible on the grid. No legal game makes the goal or its mirror
+  image in fewer moves, wherever it ends up and by however many sixths of a circle it's turned. The
+  proof ends at the words "5 moves" (`move_count` in [src/cards.stet](src/cards.stet)), and includes:
+  - that the search tries every legal move, however far afield the coin slides;
+  - that it treats two arrangements as one just when they're the same shape, or mirror images;
+  - that it misses no shorter game, wherever it stops, and that an answer is as short as it said.
+- A move that the program accepts shifts one coin, leaves the rest where they are, and ends touching
+  at least two others.
 - Along each line and arc of such a move, the sliding coin never overlaps another, so it can't
   squeeze through a narrow gap. (The proof covers every point with rational grid coordinates.)
-- Given the program's list of moves from each arrangement, no series of them reaches an arrangement
-  in fewer moves than the search says, wherever the search stops.
+
+**Partly proved: real coins can't do better than the grid**
+
+On a real table, the count is the smallest only if these hold too. The lemmas are in
+[src/clearance.stet](src/clearance.stet).
+- *A coin can't rest against two others off the grid.* It's proved that two coins less than two
+  widths apart have two cells that touch both, and that two exactly that far apart have one. That
+  leaves no other place because two circles meet at no more points, which is taken from geometry.
+- *A coin can't slide anywhere that the grid's steps can't reach.* It's proved, for rational points,
+  that discs around the cells cover the table, and that wherever a coin has room to cross from one
+  disc to another, the grid has that step. Joining those along a whole slide is argued in a comment.
+- *A goal can't be made at some other angle.* Two coins that touch lie along a line of the grid, and
+  a test checks that each shape is in one piece.
+
+The first two are also tested: before each move of the answers that it replays, a script works out
+every move of round coins with no grid, and finds just the grid's.
 
 **Checked on every run**
-- Before a puzzle is drawn, its answer is played by those rules, and has to make the goal.
+- Before a puzzle is drawn, its answer is played by the rules, and has to make the goal. It's proved
+  that this check passes only a legal game that ends in the goal's shape.
 
 **Only tested**
-- That the list of moves is complete, that a shape is recognized wherever it lies and however it's
-  turned, and that an answer is as short as the search said. The printed count is the smallest
-  possible only if these hold too. They're tried against a plain model, four classic puzzles, and a
-  separate solver that tries to beat finished cards.
-- The drawing. A script reads the saved SVG, and slides round coins along its paths.
-- That the puzzles are surprising and differ from one another, and that a seed repeats them.
+- That the search finds puzzles, and makes only legal moves, so that the check above passes. It's
+  tried against a plain model on crowded coins, long lines, split groups and games from every shape,
+  and against four classic puzzles. A separate solver also tries to beat finished cards.
+- The drawing, and that the count is put on the card and in the printed list. A script reads some
+  saved sheets, and slides round coins along their paths. It checks that each dashed outline is where
+  its coin stops, that each title names the shapes that are drawn, and that each picture stays in its
+  frame, its card and its page, clear of the others and of the text. The width of text is an estimate.
+- That the puzzles are surprising and differ from one another, that the number of coins out of place
+  is right, and that a seed repeats them.
+
+`stet prove --thorough` checks the proofs, and `stet test --thorough --scripts` runs the tests.
+[slow/every_count.sh](slow/every_count.sh) replays more sheets, for every number of coins.

@@ -1,5 +1,6 @@
-// Proves that the rules on the grid are true to real, round coins: a real coin can make each move
-// of the grid, and can make no other.
+// Why the rules on the grid are true to real, round coins: a real coin can make each move of the
+// grid, and can make no other. The lemmas cover points with rational coordinates. The comments that
+// join them into an argument about a whole slide aren't proved.
 import ./grid { Cell }
 import ./moves { track }
 
