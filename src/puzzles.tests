@@ -43,6 +43,14 @@ test "with five coins, there are already enough shapes to repeat no start or goa
   expect Set.of(sheet.map(puzzle => puzzle.goal.name)).size == 4
 }
 
+test "with four coins, a sheet has all three starts and all three goals" {
+  sheet = make(4, each(1, 7, 9))
+  expect Set.of(sheet.map(puzzle => puzzle.start.name)).keys().sorted()
+    == ["Boot", "Diamond", "Propeller"]
+  expect Set.of(sheet.map(puzzle => puzzle.goal.name)).keys().sorted()
+    == ["Hockey stick", "Line", "Zigzag"]
+}
+
 test "the seed decides the puzzles" {
   expect make(5, 1) == make(5, 1)
   expect make(5, 1) != make(5, 2)
