@@ -25,6 +25,7 @@
 - No puzzle takes more than eight moves. The search tries the moves from the 100,000 arrangements
   nearest each start, and a goal beyond those is never offered.
 - A sheet lists its puzzles shortest first. It repeats no start and no goal unless it runs out of
-  others, as it does with four coins.
+  others, and until then no puzzle is another one backward. Four coins have only three starts and
+  three goals, so each of their sheets has them all.
 - The output folder is made if it's missing, and sheets with the same count and seed are replaced.
 - The exit code is 2 for a wrong command line, and 1 if a sheet can't be saved.

@@ -104,6 +104,14 @@ fn Puzzle.resembles(self, other: Puzzle) -> Bool {
     or (@goal.name == other.start.name and @start.name == other.goal.name)
 }
 
+// How many of its two shapes are already on the sheet, in the same role.
+fn Puzzle.repeats(self, sheet: [Puzzle]) -> Int {
+  [
+    sheet.any(other => other.start.name == @start.name),
+    sheet.any(other => other.goal.name == @goal.name),
+  ].count(is_repeated => is_repeated)
+}
+
 // Each extra move of surprise makes a puzzle three times as likely.
 fn pick(choices: [Puzzle], edit rng: random.Rng) -> Puzzle? {
   choices[try rng.weighted(choices.map(puzzle => F64(3.pow(puzzle.surprise()))))]
@@ -127,7 +135,9 @@ pub fn make(count: CoinCount, seed: Int, budget: Int = search_budget) -> List<Pu
   // Four coins have so few surprising puzzles that some have to share a shape.
   while chosen.size < per_sheet {
     unused = found.filter(puzzle => not chosen.has(puzzle))
-    chosen.push(pick(unused, edit rng) else panic("every count has enough surprising puzzles"))
+    fewest = unused.map(puzzle => puzzle.repeats(chosen)).min()
+    freshest = unused.filter(puzzle => puzzle.repeats(chosen) == fewest)
+    chosen.push(pick(freshest, edit rng) else panic("every count has enough surprising puzzles"))
   }
 
   chosen.sort_by(puzzle => puzzle.answer.size)
