@@ -56,7 +56,8 @@ every move of round coins with no grid, and finds just the grid's.
 
 **Checked on every run**
 - Before a puzzle is drawn, its answer is played by the rules, and has to make the goal. It's proved
-  that this check passes only a legal game that ends in the goal's shape.
+  that this check passes only if each of the answer's paths is a legal slide in its turn, and they
+  end in the goal's shape. That may be shifted or turned, but can't be the goal's mirror image.
 
 **Only tested**
 - That the search finds puzzles, and makes only legal moves, so that the check above passes. It's

@@ -4,8 +4,8 @@ import random
 import ./grid { Cell }
 import ./moves { Move }
 import ./patterns { Pattern }
-import ./plane { are_distinct, points }
-import ./rules { can_make, needs_at_least }
+import ./plane { Point, are_distinct, points }
+import ./rules { Game, can_make, is_answer, needs_at_least }
 import ./search
 import ./shapes { CoinCount, Shape }
 
@@ -26,25 +26,37 @@ pub type Puzzle {
   pub readonly answer: List<Move>,
 }
   claim solves(@answer, @start.coins, @goal.coins)
+  // Following the answer's paths is legal, and makes the goal the same way over as it's drawn.
+  claim is_answer(paths(@answer), points(@start.coins), points(@goal.coins))
   // That many moves are enough, by the spec's rules.
   claim can_make(points(@start.coins), points(@goal.coins), @answer.size)
   // No fewer will do, wherever the goal ends up and however it's turned.
   claim needs_at_least(points(@start.coins), points(@goal.coins), @answer.size)
 
+spec fn paths(answer: [Move]) -> [List<Point>] { answer.map(move => points(move.path)) }
+
 // Whether each move is legal in its turn, and together they make the goal.
 fn solves(answer: [Move], start: [Cell], goal: [Cell]) -> Bool {
   claim if result and are_distinct(start) and are_distinct(goal) {
-    can_make(points(start), points(goal), answer.size)
+    is_answer(paths(answer), points(start), points(goal))
+      and can_make(points(start), points(goal), answer.size)
   }
 
   var coins = copy start
+  spec var game = Game { start: points(start), slides: [] }
   proof rules.no_moves(points(start))
   for _played, move in answer {
     invariant if are_distinct(start) {
       are_distinct(coins) and can_make(points(start), points(coins), _played)
     }
 
+    invariant game.start == points(start) and game.slides.size == _played
+    invariant if are_distinct(start) {
+      game.follows(paths(answer)[.._played]) and game.stage(_played) == points(coins)
+    }
+
     after = move.play(coins) else return false
+    spec game = Game { ..game, slides: game.slides + [move.slide(coins)] }
     proof if are_distinct(start) {
       rules.one_more_move(points(start), points(coins), _played, move.slide(coins))
     }

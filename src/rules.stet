@@ -1,6 +1,6 @@
 // The puzzle's rules, written from the spec's words for claims to use. They share no code with the
 // program, so a slip in its rules or its search can't change what's claimed of them.
-import ./plane { Motion, Point, are_congruent }
+import ./plane { Motion, Point, are_congruent, fits_in }
 
 // One coin goes along `path`, while the others stay still.
 pub spec data Slide { others: List<Point>, path: List<Point> } where path.size > 0
@@ -71,6 +71,22 @@ pub spec fn can_make(start: [Point], goal: [Point], moves: Int) -> Bool {
 
 pub spec fn needs_at_least(start: [Point], goal: [Point], moves: Int) -> Bool {
   every fewer in 0..moves { not can_make(start, goal, fewer) }
+}
+
+// The game is these very paths, on a table that stays still.
+pub spec fn Game.follows(self, paths: [List<Point>]) -> Bool {
+  @slides.size == paths.size and every i, slide in @slides {
+    slide.path == paths[i] and slide.is_legal() and is_permutation(@stage(i), slide.before())
+  }
+}
+
+// Whether sliding coins along these paths makes the goal itself, and not just its mirror image.
+pub spec fn is_answer(paths: [List<Point>], start: [Point], goal: [Point]) -> Bool {
+  opaque
+  any game: Game {
+    end = game.stage(game.slides.size)
+    game.start == start and game.follows(paths) and end.size == goal.size and fits_in(goal, end)
+  }
 }
 
 pub proof fn no_moves(start: [Point]) {
