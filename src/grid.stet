@@ -58,7 +58,7 @@ pub fn best_overlap(coins: [Cell], shape: [Cell]) -> Int {
         proof if covered == shape.size {
           motion = Motion { ..plane.turning(_turns), shift: point(shift) }
           prove every i, cell in turned { points(coins).has(motion.apply(point(shape[i]))) }
-          plane.fits_by(motion, points(shape), points(coins))
+          plane.fits_by(motion, points(shape), points(coins))  // This motion is the fit.
         }
       }
     }

@@ -170,7 +170,6 @@ pub fn Pattern.successors(self) -> List<Pattern> {
     invariant moved == coins and has_outcomes(found, @points(), stops, index)
 
     for _done, stop in stops[index] {
-      invariant has_outcomes(found, @points(), stops, index)
       invariant every tried in stops[index][.._done] {
         has_outcome(found, @points(), index, point(tried))
       }

@@ -71,11 +71,6 @@ pub proof fn a_full_fit_is_congruent(shape: [Point], coins: [Point]) {
   }
 }
 
-pub proof fn image_is_distinct(motion: Motion, coins: [Point]) {
-  require are_distinct(coins)
-  claim are_distinct(motion.image(coins))
-}
-
 pub proof fn same_members<T: Exact + Equal>(a: [T], b: [T]) {
   require are_distinct(a), are_distinct(b), every at in a { b.has(at) }, every at in b { a.has(at) }
   claim is_permutation(a, b)

@@ -44,7 +44,7 @@ fn solves(answer: [Move], start: [Cell], goal: [Cell]) -> Bool {
 
   var coins = copy start
   spec var game = Game { start: points(start), slides: [] }
-  proof rules.no_moves(points(start))
+  proof rules.no_moves(points(start))  // The game starts empty, and each move extends it.
   for _played, move in answer {
     invariant if are_distinct(start) {
       are_distinct(coins) and can_make(points(start), points(coins), _played)

@@ -58,11 +58,7 @@ fn Board.new(coins: [Cell]) -> Board {
   for row in 1..height - 1 {
     invariant is_cleared_up_to(board.squares, frame, row, 1)
 
-    for column in 1..width - 1 {
-      prove row * width + column
-        == frame.index(Point { q: frame.corner.q + column, r: frame.corner.r + row })
-      board.squares[row * width + column] = :free
-    }
+    for column in 1..width - 1 { board.squares[row * width + column] = :free }
   }
 
   for _done, coin in coins {

@@ -51,8 +51,6 @@ proof fn view_is_image(coins: [Point], sides: [Side; 6], first: Int, second: Int
 
   motion = motion_for(first, second, shift)
   prove every i, coin in coins { seen[i] == motion.apply(coin) }
-
-  if are_distinct(coins) { plane.image_is_distinct(motion, coins) }
 }
 
 spec fn lists_view(
