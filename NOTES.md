@@ -6,6 +6,11 @@
   its mirror image can't be made in fewer moves either.
 - **How many is a handful?** It's taken as 4 to 10. Three coins have no surprising puzzle, and each
   count needs its own hand-drawn shapes.
+- **Is a wider choice worth a longer wait?** Ten coins have 177 puzzles within the search's limit,
+  and none of them uses the Line. Five times the limit finds 311, for about five times the work.
+  Four coins have just seven puzzles whatever the limit, so their sheets are much alike.
+- **Is each shape recognizable by its name?** No check can tell. The most doubtful is the nine-coin
+  Letter E in src/shapes.txt, which has two arms. It could be renamed or dropped.
 
 ## Rules that always hold
 1. A move slides one coin, and the rest stay where they are.
