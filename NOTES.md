@@ -1,25 +1,24 @@
 # Notes
 
 ## Open questions
-- **Does "however it is turned" include turning the goal over?** The count is made right on both
-  readings: the answer makes the goal exactly as it's drawn, apart from turning and shifting it, and
-  its mirror image can't be made in fewer moves either.
-- **How many is a handful?** It's taken as 4 to 10. Three coins have no surprising puzzle, and each
-  count needs its own hand-drawn shapes.
-- **Is a wider choice worth a longer wait?** Ten coins have 177 puzzles within the search's limit,
-  and none of them uses the Line. Five times the limit finds 311, for about five times the work.
-  Four coins have just seven puzzles whatever the limit, so their sheets are much alike.
-- **Is each shape recognizable by its name?** No check can tell. The most doubtful is the nine-coin
-  Letter E in src/shapes.txt, which has two arms. It could be renamed or dropped.
+- **Does "least used so far" count the done file's puzzles?** It's taken to mean this deck alone, since
+  the ticket only says that done puzzles are left out.
+- **What if a page would replace the done file?** Files of the same name are replaced, but the done
+  file is never changed. The second rule wins: the run exits with 1 and saves nothing.
 
 ## Rules that always hold
 1. A move slides one coin, and the rest stay where they are.
 2. Every moved coin ends up touching at least two others.
 3. No coin squeezes through a gap narrower than itself, or bumps another on its way.
-4. Following the answer turns the card's start into the card's goal.
-5. Nobody can beat the printed move count, wherever the goal ends up and however it's turned.
+4. Following the answer with a card's number turns that card's start into its goal, as it's drawn.
+5. Nobody can beat the printed move count, wherever the goal ends up and however it's turned. Turning
+   doesn't include turning over, but the goal's mirror image can't be made in fewer moves either.
 6. Both shapes are recognizable, and surprisingly many moves apart.
-7. The same coin count and seed make the same cards.
+7. The same coin count, seed, options and done file make the same cards.
+8. A deck never has a puzzle twice, or one that's done or outside the range of moves. Two puzzles are
+   the same if they have the same start name and the same goal name.
+9. A deck is short only when no more puzzles fit, of all that a sheet of those coins could offer.
+10. The done file is never changed.
 
 ## Other rules
 - A coin may pass through a gap that's exactly as wide as itself.
@@ -32,5 +31,20 @@
 - A sheet lists its puzzles shortest first. It repeats no start and no goal unless it runs out of
   others, and until then no puzzle is another one backward. Four coins have only three starts and
   three goals, so each of their sheets has them all.
-- The output folder is made if it's missing, and sheets with the same count and seed are replaced.
-- The exit code is 2 for a wrong command line, and 1 if a sheet can't be saved.
+- A deck is dealt one from each move count in turn, fewest moves first, passing over counts that have
+  run out. Within a count it takes a puzzle whose shapes are least used so far: the times that its
+  start has been a start, plus the times that its goal has been a goal. The seed picks among those.
+- A deck is listed by fewest moves, then alphabetically by start name, then by goal name.
+- A deck's pages have four cards each, in the list's order and with its numbers. An answer has the same
+  number, page and position as its card. On a short last page the cards keep their size.
+- A deck's file names give the number of puzzles that it really has, and the range that was asked for.
+- In the done file, a numbered line is a number, a full stop, a space and "START to GOAL". It may go on
+  with " in " and anything else, so its move count doesn't matter.
+- A numbered line belongs to the coin count of the next line that begins like "Saved coins-6-", or to
+  this run's if none follows. Other lines, unknown names, bytes that aren't UTF-8, blanks around a line
+  and Windows line endings are ignored.
+- The output folder is made if it's missing, and files of the same name are replaced. A deck makes the
+  folder only once it has puzzles to save.
+- The exit code is 2 for a wrong command line. It's 1 if the done file can't be read, if no puzzles fit,
+  or if a sheet or a page can't be saved. A failure prints nothing on standard output, and only a
+  failed save can leave files behind: those that were saved before it.
