@@ -102,12 +102,32 @@ pub fn Puzzle.out_of_place(self) -> Int {
 
 fn Puzzle.surprise(self) -> Int { @answer.size - @out_of_place() }
 
-fn surprising_from(start: Shape, goals: [Shape], budget: Int) -> List<Puzzle> {
-  explored = search.explore(Pattern.of(start.coins), max_moves, budget)
+fn surprising_from(
+  start: Shape,
+  goals: [Shape],
+  budget: Int,
+  most_moves: Int = max_moves,
+) -> List<Puzzle> {
+  explored = search.explore(Pattern.of(start.coins), most_moves, budget)
   goals.filter_map(goal => {
     puzzle = Puzzle(start, goal, try explored.answer(start.coins, Pattern.of(goal.coins)))
     if puzzle.surprise() >= min_surprise { puzzle } else { none }
   })
+}
+
+// Every puzzle that a sheet of these coins could offer, up to a number of moves.
+pub fn on_offer(count: CoinCount, most_moves: Int, budget: Int = search_budget) -> List<Puzzle> {
+  gallery = shapes.with_coins(count)
+  var found = List<Puzzle>()
+
+  // The searches take most of the memory, so no more run at once than for a sheet.
+  for starts in gallery.chunks(per_sheet) {
+    for choices in cores.map(starts, start => surprising_from(start, gallery, budget, most_moves)) {
+      found.extend(choices)
+    }
+  }
+
+  found
 }
 
 // Whether two puzzles share a goal, or one is the other backward.

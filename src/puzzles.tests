@@ -77,3 +77,23 @@ test "the seed decides the puzzles" {
   expect make(5, 1) == make(5, 1)
   expect make(5, 1) != make(5, 2)
 }
+
+test "the puzzles on offer are just those that sheets have" {
+  count = each(4, 5)
+  offered = on_offer(count, max_moves, 200)
+  var seen = List<Puzzle>()
+  for seed in 0..120 {
+    for puzzle in make(count, seed, 200) { seen.push_unique(puzzle) }
+  }
+
+  expect seen.size == offered.size and seen.all(puzzle => offered.has(puzzle))
+}
+
+test "a search for fewer moves leaves out only the longer puzzles" {
+  count = each(6, 7)
+  all = on_offer(count, max_moves, 300)
+  for most_moves in 3..=5 {
+    expect on_offer(count, most_moves, 300)
+      == all.filter(puzzle => puzzle.answer.size <= most_moves)
+  }
+}
