@@ -16,6 +16,9 @@ pub const max_moves = 8
 
 const min_surprise = 2
 
+// A puzzle has at least one coin out of place.
+pub const min_moves = 1 + min_surprise
+
 // How many arrangements have their moves tried, from each start. This is a count and not a time, so
 // that a seed makes the same puzzles on any machine.
 const search_budget = 100_000
@@ -32,6 +35,11 @@ pub type Puzzle {
   claim can_make(points(@start.coins), points(@goal.coins), @answer.size)
   // No fewer will do, wherever the goal ends up and however it's turned.
   claim needs_at_least(points(@start.coins), points(@goal.coins), @answer.size)
+
+// Two puzzles are the same if their names are, so a puzzle backward is another puzzle.
+pub data Names { start: Text, goal: Text }
+
+pub fn Puzzle.names(self) -> Names { Names { start: @start.name, goal: @goal.name } }
 
 spec fn paths(answer: [Move]) -> [List<Point>] { answer.map(move => points(move.path)) }
 
@@ -145,7 +153,7 @@ fn Puzzle.repeats(self, sheet: [Puzzle]) -> Int {
 }
 
 // Each extra move of surprise makes a puzzle three times as likely.
-fn pick(choices: [Puzzle], edit rng: random.Rng) -> Puzzle? {
+pub fn pick(choices: [Puzzle], edit rng: random.Rng) -> Puzzle? {
   choices[try rng.weighted(choices.map(puzzle => F64(3.pow(puzzle.surprise()))))]
 }
 
