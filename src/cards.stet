@@ -26,20 +26,25 @@ pub fn move_count(puzzle: Puzzle) -> Text {
   "{puzzle.answer.size} moves"
 }
 
-pub fn puzzle_sheet(all: [Puzzle], seed: Int) -> Text { sheet(all, seed, "Puzzle", challenge) }
+// The cards are numbered from `first`.
+pub fn puzzle_sheet(all: [Puzzle], seed: Int, first: Int = 1) -> Text {
+  sheet(all, seed, first, "Puzzle", challenge)
+}
 
-pub fn answer_sheet(all: [Puzzle], seed: Int) -> Text { sheet(all, seed, "Answer", answer) }
+pub fn answer_sheet(all: [Puzzle], seed: Int, first: Int = 1) -> Text {
+  sheet(all, seed, first, "Answer", answer)
+}
 
-// Two rows of two cards, each with a heading above its body.
-fn sheet(all: [Puzzle], seed: Int, kind: Str, body: fn(Puzzle) -> Html) -> Text {
-  require all.size == puzzles.per_sheet
+// Two rows of two cards, each with a heading above its body. Places that are left over stay blank.
+fn sheet(all: [Puzzle], seed: Int, first: Int, kind: Str, body: fn(Puzzle) -> Html) -> Text {
+  require all.size <= puzzles.per_sheet
 
   var cards = List<Html>()
   for i, puzzle in all {
     cards.push("""
       <g class='card' transform='translate({i % 2 * card_width} {i / 2 * card_height})'>
       <rect x='1.5' y='1.5' width='{card_width - 3}' height='{card_height - 3}' rx='4' fill='none' stroke='#24404f' stroke-width='0.35'/>
-      <text x='7' y='8.5' font-size='2.8' text-anchor='start'>{kind} {i + 1}</text>
+      <text x='7' y='8.5' font-size='2.8' text-anchor='start'>{kind} {first + i}</text>
       <text x='88' y='8.5' font-size='2.8' text-anchor='end'>{puzzle.start.coins.size} coins, seed {seed}</text>
       <text x='47.5' y='16' font-size='5' font-weight='bold' font-family='Georgia, serif'>{title(puzzle)}</text>
       {body(puzzle)}

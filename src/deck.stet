@@ -7,6 +7,24 @@ pub type DeckSize = Int where 1 <= it <= 200
 pub data MoveRange { fewest: Int = min_moves, most: Int = max_moves }
   where min_moves <= fewest <= most <= max_moves
 
+pub MoveRange is Shown {
+  fn text(self) -> Text { "{@fewest}-{@most}" }
+}
+
+pub MoveRange is FromText {
+  misfit = "must be like 5 or 4-6, from 3 to 8, with the fewest first"
+
+  fn read(text: Str) -> MoveRange? {
+    (before, after) = text.cut('-')
+    (fewest, most) = (try before.parse_digits(10), try (after else before).parse_digits(10))
+    if min_moves <= fewest <= most <= max_moves {
+      MoveRange { fewest: Int(fewest), most: Int(most) }
+    } else {
+      none
+    }
+  }
+}
+
 // What the family asks for.
 pub data Request { size: DeckSize, moves: MoveRange, done: Set<Names> }
 

@@ -8,6 +8,16 @@ fn titles(deck: [Puzzle]) -> List<Text> {
   deck.map(puzzle => "{puzzle.start.name} to {puzzle.goal.name}")
 }
 
+test "a range is read from one number or two" {
+  (a, b) = (each(0..=10), each(0..=10))
+  expect MoveRange.read("{a}-{b}")?.text() == if 3 <= a <= b <= 8 { "{a}-{b}" } else { none }
+  expect MoveRange.read("{a}") == MoveRange.read("{a}-{a}")
+}
+
+expect MoveRange.read(
+  each("", "-", "5-", "-5", "3--5", "3-4-5", "3 - 5", "+3", "4.0", "3-99999999999999999999")
+) is none
+
 test "a deck is listed by moves, then start, then goal, and is short when no more fit" {
   expect titles(choose(four_coins(), any_of(each(7, 8, 200)), 1)) == [
     "Boot to Line",

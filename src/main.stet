@@ -1,20 +1,43 @@
 import cli
 import io
 import ./cards
-import ./puzzles
+import ./deck { DeckSize, MoveRange, Request }
+import ./puzzles { Puzzle, per_sheet }
 import ./shapes { CoinCount }
 
-// Makes four sliding coin puzzles, and saves their cards and answers as SVG.
+// Makes four sliding coin puzzles, or a deck of them, and saves their cards and answers as SVG.
 data Options {
-  coins: CoinCount,  // how many coins to play with, from 4 to 10
-  seed: Int,         // any whole number, which decides the puzzles
-  out: cli.File?,    // the folder to save in, if not this one
+  coins: CoinCount,   // how many coins to play with, from 4 to 10
+  seed: Int,          // any whole number, which decides the puzzles
+  out: cli.File?,     // the folder to save in, if not this one
+  deck: DeckSize?,    // make a deck of N puzzles, where the default is 4
+  moves: MoveRange?,  // make a deck whose puzzles take A to B moves, from 3 to 8
 }
 
-Options is cli.Cli { coins as "COINS", seed as "SEED", out as "-o --out FOLDER" }
+Options is cli.Cli {
+  coins as "COINS",
+  seed as "SEED",
+  out as "-o --out FOLDER",
+  deck as "--deck N",
+  moves as "--moves A-B"
+}
+
+type NoPuzzles {}
+
+NoPuzzles is Shown {
+  fn text(self) -> LogLine { "no puzzles fit" }
+}
 
 fn run(options: Options) {
   folder: Path = options.out?.path() else "."
+  if options.deck is none and options.moves is none {
+    make_sheet(options, folder)
+  } else {
+    make_deck(options, folder)
+  }
+}
+
+fn make_sheet(options: Options, folder: Path) {
   io.make_folders(folder)
 
   sheet = puzzles.make(options.coins, options.seed)
@@ -22,11 +45,42 @@ fn run(options: Options) {
   io.save("{folder}/{name}-cards.svg", cards.puzzle_sheet(sheet, options.seed))
   io.save("{folder}/{name}-answers.svg", cards.answer_sheet(sheet, options.seed))
 
-  for i, puzzle in sheet {
-    Console.print("{i + 1}. {cards.title(puzzle)} in {cards.move_count(puzzle)}")
+  print_list(sheet)
+  Console.print("Saved {name}-cards.svg and {name}-answers.svg")
+}
+
+fn make_deck(options: Options, folder: Path) {
+  request = Request {
+    size: options.deck else per_sheet,
+    moves: options.moves else MoveRange {},
+    done: Set(),
   }
 
-  Console.print("Saved {name}-cards.svg and {name}-answers.svg")
+  chosen = deck.choose(puzzles.on_offer(options.coins, request.moves.most), request, options.seed)
+  if chosen.is_empty() { fail NoPuzzles {} }
+
+  name = "coins-{options.coins}-seed-{options.seed}-deck-{chosen.size}-moves-{request.moves}"
+  files = List.filled_by(chosen.size.ceil_div(per_sheet), i => {
+    page = (i + 1).zero_pad(2)
+    ("{name}-cards-{page}.svg", "{name}-answers-{page}.svg")
+  })
+
+  io.make_folders(folder)
+  for i, page in chosen.chunks(per_sheet) {
+    ((cards_file, answers_file), first) = (files[i], i * per_sheet + 1)
+    io.save("{folder}/{cards_file}", cards.puzzle_sheet(page, options.seed, first))
+    io.save("{folder}/{answers_file}", cards.answer_sheet(page, options.seed, first))
+  }
+
+  print_list(chosen)
+  if chosen.size < request.size { Console.print("Found only {chosen.size} of {request.size}") }
+  for (cards_file, answers_file) in files { Console.print("Saved {cards_file} and {answers_file}") }
+}
+
+fn print_list(all: [Puzzle]) {
+  for i, puzzle in all {
+    Console.print("{i + 1}. {cards.title(puzzle)} in {cards.move_count(puzzle)}")
+  }
 }
 
 fn main() -> u8 {
