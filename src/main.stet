@@ -2,7 +2,8 @@ import cli
 import io
 import ./cards
 import ./deck { DeckSize, MoveRange, Request }
-import ./puzzles { Puzzle, per_sheet }
+import ./done { DoneList }
+import ./puzzles { Names, Puzzle, per_sheet }
 import ./shapes { CoinCount }
 
 // Makes four sliding coin puzzles, or a deck of them, and saves their cards and answers as SVG.
@@ -12,6 +13,8 @@ data Options {
   out: cli.File?,     // the folder to save in, if not this one
   deck: DeckSize?,    // make a deck of N puzzles, where the default is 4
   moves: MoveRange?,  // make a deck whose puzzles take A to B moves, from 3 to 8
+  // make a deck without the puzzles in FILE, which holds what earlier runs printed
+  done: cli.File?,
 }
 
 Options is cli.Cli {
@@ -19,7 +22,8 @@ Options is cli.Cli {
   seed as "SEED",
   out as "-o --out FOLDER",
   deck as "--deck N",
-  moves as "--moves A-B"
+  moves as "--moves A-B",
+  done as "--done FILE"
 }
 
 type NoPuzzles {}
@@ -28,9 +32,15 @@ NoPuzzles is Shown {
   fn text(self) -> LogLine { "no puzzles fit" }
 }
 
+type PageIsDoneFile { name: Text }
+
+PageIsDoneFile is Shown {
+  fn text(self) -> LogLine { "{@name} can't be saved, because it's the done file" }
+}
+
 fn run(options: Options) {
   folder: Path = options.out?.path() else "."
-  if options.deck is none and options.moves is none {
+  if options.deck is none and options.moves is none and options.done is none {
     make_sheet(options, folder)
   } else {
     make_deck(options, folder)
@@ -53,7 +63,7 @@ fn make_deck(options: Options, folder: Path) {
   request = Request {
     size: options.deck else per_sheet,
     moves: options.moves else MoveRange {},
-    done: Set(),
+    done: if options.done is some(file) { read_done(file.path(), options.coins) } else { Set() },
   }
 
   chosen = deck.choose(puzzles.on_offer(options.coins, request.moves.most), request, options.seed)
@@ -66,6 +76,12 @@ fn make_deck(options: Options, folder: Path) {
   })
 
   io.make_folders(folder)
+  if options.done is some(done_file) {
+    for file in files.flat_map(pair => [pair.0, pair.1]) {
+      if io.is_same_file(done_file.path(), "{folder}/{file}") { fail PageIsDoneFile { name: file } }
+    }
+  }
+
   for i, page in chosen.chunks(per_sheet) {
     ((cards_file, answers_file), first) = (files[i], i * per_sheet + 1)
     io.save("{folder}/{cards_file}", cards.puzzle_sheet(page, options.seed, first))
@@ -75,6 +91,12 @@ fn make_deck(options: Options, folder: Path) {
   print_list(chosen)
   if chosen.size < request.size { Console.print("Found only {chosen.size} of {request.size}") }
   for (cards_file, answers_file) in files { Console.print("Saved {cards_file} and {answers_file}") }
+}
+
+fn read_done(path: Path, coins: CoinCount) -> Set<Names> {
+  var list = DoneList(coins)
+  io.reader(path).each_line(line => list.add_line(line))
+  list.names()
 }
 
 fn print_list(all: [Puzzle]) {

@@ -175,3 +175,130 @@ test "lists nothing if the last page can't be saved" with scenarios {
     expect ran.exit_code == 1 and ran.stdout == "" and ran.stderr.contains(blocked)
   })
 }
+
+test "leaves out the puzzles that are done" with scenarios {
+  with_tool(() => {
+    list = """
+      1. Arrow to Hat in 3 moves
+      2. Boat to Hat in 3 moves
+      3. Bowl to Crescent in 3 moves
+      4. Bowl to Slingshot in 3 moves
+      5. Bowl to Stairs in 3 moves
+      6. Crescent to Bowl in 3 moves
+      7. Crescent to Slingshot in 3 moves
+      8. Hourglass to Hat in 3 moves
+      9. Roof to Hat in 3 moves
+      10. Slingshot to Bowl in 3 moves
+      11. Slingshot to Crescent in 3 moves
+      12. Slingshot to Stairs in 3 moves
+      13. Stairs to Bowl in 3 moves
+      14. Stairs to Slingshot in 3 moves
+      15. Arrow to Crescent in 4 moves
+      16. Arrow to Horseshoe in 4 moves
+      17. Arrow to Slingshot in 4 moves
+      18. Arrow to Stairs in 4 moves
+      19. Boat to Crescent in 4 moves
+      20. Boat to Slingshot in 4 moves
+      21. Boat to Stairs in 4 moves
+      22. Crescent to Line in 4 moves
+      23. Hat to Crescent in 4 moves
+      24. Hat to Stairs in 4 moves
+      25. Hourglass to Crescent in 4 moves
+      26. Hourglass to Horseshoe in 4 moves
+      27. Hourglass to Slingshot in 4 moves
+      28. Hourglass to Stairs in 4 moves
+      29. Line to Crescent in 4 moves
+      30. Roof to Crescent in 4 moves
+      31. Roof to Slingshot in 4 moves
+      32. Slingshot to Line in 4 moves
+      33. Boat to Line in 5 moves
+      34. Horseshoe to Line in 5 moves
+      35. Hourglass to Line in 5 moves
+
+      """
+    name = "coins-5-seed-8-deck-3-moves-3-8"
+    stdout = """
+      1. Roof to Horseshoe in 3 moves
+      2. Hat to Line in 4 moves
+      3. Arrow to Line in 5 moves
+      Saved {name}-cards-01.svg and {name}-answers-01.svg
+
+      """
+    write_file("done.txt", list)
+    expect run_command("5 8 --deck 3 --done done.txt") == CommandResult { stdout }
+    expect read_file("done.txt") == list
+  })
+}
+
+test "reads a done file with other counts, other lines and Windows line endings" with scenarios {
+  with_tool(() => {
+    write_file(
+      "done.txt",
+      """
+        Our list
+        1. Propeller to Hockey stick in 3 moves
+        2. Boot to Line in 3 moves
+        3. Propeller to Zigzag in 3 moves
+          4. Diamond to Line in 4 moves\r
+        Saved coins-4-seed-1-cards.svg and coins-4-seed-1-answers.svg\r
+
+        1. Propeller to Line in 7 moves
+        Found only 1 of 4
+        Saved coins-7-seed-2-deck-1-moves-7-7-cards-01.svg and coins-7-seed-2-deck-1-moves-7-7-answers-01.svg
+        1. Teapot to Line in 4 moves
+
+        """,
+    )
+    name = "coins-4-seed-2-deck-1-moves-4-4"
+    stdout = """
+      1. Propeller to Line in 4 moves
+      Found only 1 of 4
+      Saved {name}-cards-01.svg and {name}-answers-01.svg
+
+      """
+    expect run_command("4 2 --moves 4 --done done.txt") == CommandResult { stdout }
+  })
+}
+
+test "appending each run to the done file gives every puzzle once, and then none" with scenarios {
+  with_tool(() => {
+    var printed = run_command("4 1").stdout
+    for expected in ["-deck-2-", "Found only 1 of 2"] {
+      write_file("done.txt", printed)
+      ran = run_command("4 1 --deck 2 --done done.txt")
+      expect ran.exit_code == 0 and ran.stdout.contains(expected)
+      printed += ran.stdout
+    }
+
+    listed = printed.lines().filter_map(line => line.cut_text(". ").1)
+    expect listed.size == 7 and Set.of(listed).size == 7
+
+    write_file("done.txt", printed)
+    expect run_command("4 1 --done done.txt")
+      == CommandResult { exit_code: 1, stderr: "coins: no puzzles fit\n" }
+  })
+}
+
+test "names a done file that can't be read, and saves nothing" with scenarios {
+  with_tool(() => {
+    io.make_folders("folder")
+    before = io.list_names(".")
+    for file in ["missing.txt", "folder"] {
+      ran = run_command("5 1 --done {file} --out new")
+      expect ran.exit_code == 1 and ran.stdout == "" and ran.stderr.contains(file)
+    }
+
+    expect io.list_names(".") == before
+  })
+}
+
+test "won't save a page over the done file" with scenarios {
+  with_tool(() => {
+    file = "coins-4-seed-1-deck-4-moves-3-8-answers-01.svg"
+    write_file(file, "Our list")
+    before = io.list_names(".")
+    ran = run_command("4 1 --done ./{file}")
+    expect ran.exit_code == 1 and ran.stdout == "" and ran.stderr.contains(file)
+    expect read_file(file) == "Our list" and io.list_names(".") == before
+  })
+}

@@ -1,0 +1,63 @@
+fn done_in(file: [u8], coins: CoinCount) -> List<Text> {
+  var list = DoneList(coins)
+  for line in file.split('\n') { list.add_line(line) }
+  list.names().map(names => "{names.start}/{names.goal}").sorted()
+}
+
+test "a line belongs to the next Saved line's count, or to this run's if none follows" {
+  file = """
+    1. Arrow to Line in 5 moves
+    Saved coins-5-seed--6-cards.svg and coins-5-seed--6-answers.svg
+    1. Line to Arrow in 4 moves
+    Found only 1 of 4
+    Saved coins-10-seed-5-deck-1-moves-3-8-cards-01.svg and coins-10-seed-5-deck-1-moves-3-8-answers-01.svg
+    Saved coins-6-seed-1-cards.svg and coins-6-seed-1-answers.svg
+    1. Stairs to Line in 4 moves
+    """
+  expect done_in(file, 5) == ["Arrow/Line", "Stairs/Line"]
+  expect done_in(file, 6) == ["Stairs/Line"]
+  expect done_in(file, 10) == ["Line/Arrow"]
+}
+
+test "a numbered line counts whatever its number, its moves and the blanks around it" {
+  line = each(
+    "1. Spinning top to Line in 6 moves",
+    "200. Spinning top to Line in 99 moves",
+    " \t7. Spinning top to Line in 6 moves \r",
+    "3. Spinning top to Line\r",
+    "3. Spinning top to Line in 6 moves, done in the car",
+  )
+  expect done_in(line, 6) == ["Spinning top/Line"]
+}
+
+test "other lines and unknown names are ignored" {
+  line = each(
+    "",
+    "1.",
+    ". Ring to Line in 7 moves",
+    "Ring to Line in 7 moves",
+    "No 1. Ring to Line in 7 moves",
+    "1. Teapot to Line in 7 moves",
+    "1. Ring to Liner in 7 moves",
+    "1. Ring to Spinning in 4 moves",
+    "Saved for later",
+    "Saved coins-",
+    "Saved coins-for-later",
+  )
+  expect done_in("1. Raft to Canoe in 4 moves\n{line}\n", 6) == ["Raft/Canoe"]
+}
+
+test "any bytes at all may come before a list" (junk: List<u8>) {
+  file = concat([junk, "\n Saved coins-7-seed-1-cards.svg\r\n1. Raft to Canoe in 4 moves"])
+  expect done_in(file, 6).has("Raft/Canoe")
+}
+
+test "every pair of shapes is read back as itself" {
+  gallery = shapes.with_coins(each(4..=10))
+  for start in gallery {
+    for goal in gallery {
+      expect listed_names("1. {start.name} to {goal.name} in 3 moves", gallery)
+        == Names { start: start.name, goal: goal.name }
+    }
+  }
+}
