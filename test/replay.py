@@ -2,7 +2,7 @@
 """Plays the built program's answers from their SVG with round coins, and tries to beat them.
 
 It shares no code with the program. Points are complex numbers, measured in coin widths. Other sheets
-may be named in the arguments, as COUNT:SEED.
+or decks may be named in the arguments, each as a command line, such as "6 1 --deck 9".
 """
 import cmath
 import os
@@ -218,19 +218,28 @@ def check(card, answer, count):
         assert can_solve(on_grid(start), turns(goal), moves, {}), "this script misses answers"
 
 
-for case in sys.argv[1:] or ["4:1", "5:1", "6:1", "7:1", "10:9"]:
-    count, seed = case.split(":")
-    output = subprocess.check_output([os.environ["PROGRAM"], count, seed], text=True)
-    print(output, end="", flush=True)
-    sheets = [
-        ElementTree.parse(f"coins-{count}-seed-{seed}-{sheet}.svg").getroot()
-        for sheet in ["cards", "answers"]
-    ]
+def check_page(files, listed, first, count, seed):
+    sheets = [ElementTree.parse(file).getroot() for file in files]
     check_sheet(sheets[0], has_frames=False)
     check_sheet(sheets[1], has_frames=True)
     cards, answers = (parts(sheet, "card") for sheet in sheets)
-    assert len(cards) == len(answers) == 4
     assert sheets[1].find(".//{*}marker[@id='arrowhead']") is not None
-    for i, (card, answer, listed) in enumerate(zip(cards, answers, output.splitlines()[:-1], strict=True)):
-        check_words(card, answer, listed, i + 1, count, seed)
+    for i, (card, answer, line) in enumerate(zip(cards, answers, listed, strict=True)):
+        assert transform(card) == transform(answer) == (complex(i % 2 * 95, i // 2 * 127), 1), "it's misplaced"
+        check_words(card, answer, line, first + i, count, seed)
         check(card, answer, int(count))
+
+
+CASES = ["4 1", "5 1", "6 1", "7 1", "10 9", "4 1 --deck 7", "5 2 --deck 200", "6 3 --deck 10 --moves 6-8"]
+
+for case in sys.argv[1:] or CASES:
+    count, seed, *options = case.split()
+    output = subprocess.check_output([os.environ["PROGRAM"], *case.split()], text=True)
+    print(output, end="", flush=True)
+    listed = [line for line in output.splitlines() if not line.startswith(("Found only ", "Saved "))]
+    pages = re.findall(r"^Saved (\S+) and (\S+)$", output, re.MULTILINE)
+    if not options:
+        assert len(listed) == 4
+        assert pages == [(f"coins-{count}-seed-{seed}-cards.svg", f"coins-{count}-seed-{seed}-answers.svg")]
+    for files, skipped in zip(pages, range(0, len(listed), 4), strict=True):
+        check_page(files, listed[skipped : skipped + 4], skipped + 1, count, seed)

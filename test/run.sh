@@ -12,3 +12,15 @@ diff first second
 # The folder may be outside the working one, and needn't exist yet.
 (cd first && "$PROGRAM" 4 1 --out ../new/folder > /dev/null)
 test -s new/folder/coins-4-seed-1-cards.svg
+
+# Nor may they change a deck. The done file can be a pipe, and in any folder.
+"$PROGRAM" 6 42 --deck 30 --done first.txt --out deck > deck.txt
+cat first.txt | "$PROGRAM" 6 42 --deck 30 --done /dev/stdin --out again > again.txt
+diff deck.txt again.txt
+diff deck again
+
+# The sheet, that deck and the rest make up all 70 six-coin puzzles, with none twice.
+cat first.txt deck.txt > done.txt
+(cd first && "$PROGRAM" 6 1 --deck 200 --done ../done.txt) > rest.txt
+grep -qx 'Found only 36 of 200' rest.txt
+test "$(cat done.txt rest.txt | sed -n 's/^[0-9]*\. //p' | sort -u | wc -l)" -eq 70
