@@ -23,6 +23,10 @@ pub const min_moves = 1 + min_surprise
 // that a seed makes the same puzzles on any machine.
 const search_budget = 100_000
 
+// A deck runs even the largest searches, so it runs one fewer at once than a sheet, to stay within
+// a sheet's memory.
+const searches_at_once = per_sheet - 1
+
 pub type Puzzle {
   pub readonly start: Shape,
   pub readonly goal: Shape,
@@ -127,9 +131,7 @@ fn surprising_from(
 pub fn on_offer(count: CoinCount, most_moves: Int, budget: Int = search_budget) -> List<Puzzle> {
   gallery = shapes.with_coins(count)
   var found = List<Puzzle>()
-
-  // The searches take most of the memory, so no more run at once than for a sheet.
-  for starts in gallery.chunks(per_sheet) {
+  for starts in gallery.chunks(searches_at_once) {
     for choices in cores.map(starts, start => surprising_from(start, gallery, budget, most_moves)) {
       found.extend(choices)
     }
