@@ -32,8 +32,35 @@ fn Request.allows(self, puzzle: Puzzle) -> Bool {
   @moves.fewest <= puzzle.answer.size <= @moves.most and not @done.has(puzzle.names())
 }
 
+spec fn is_same(a: Puzzle, b: Puzzle) -> Bool {
+  a.start.name == b.start.name and a.goal.name == b.goal.name
+}
+
+spec fn has_no_repeat(deck: [Puzzle]) -> Bool {
+  deck.all_distinct(puzzle => (puzzle.start.name, puzzle.goal.name))
+}
+
+// It's in the range, and isn't done.
+spec fn fits(puzzle: Puzzle, request: Request) -> Bool {
+  request.moves.fewest <= puzzle.answer.size <= request.moves.most
+    and not request.done.has(Names { start: puzzle.start.name, goal: puzzle.goal.name })
+}
+
+spec fn has_all_that_fit(deck: [Puzzle], offered: [Puzzle], request: Request) -> Bool {
+  every puzzle in offered {
+    if fits(puzzle, request) {
+      any other in deck { is_same(puzzle, other) }
+    }
+  }
+}
+
 // A deck's puzzles, in the order that they're listed.
 pub fn choose(offered: [Puzzle], request: Request, seed: Int) -> List<Puzzle> {
+  claim has_no_repeat(result)
+  claim every puzzle in result { offered.has(puzzle) and fits(puzzle, request) }
+  claim result.size <= request.size
+  claim result.size == request.size or has_all_that_fit(result, offered, request)
+
   var deck = deal(offered, request, seed)
   deck.sort_by(
     puzzle => (puzzle.answer.size, puzzle.start.name.lower_ascii(), puzzle.goal.name.lower_ascii())
@@ -43,9 +70,27 @@ pub fn choose(offered: [Puzzle], request: Request, seed: Int) -> List<Puzzle> {
 
 // Deals one puzzle from each move count in turn, round and round.
 fn deal(offered: [Puzzle], request: Request, seed: Int) -> List<Puzzle> {
+  claim has_no_repeat(result)
+  claim every puzzle in result { offered.has(puzzle) and fits(puzzle, request) }
+  claim result.size <= request.size
+  claim result.size == request.size or has_all_that_fit(result, offered, request)
+
   var rng = random.new(seed), moves = request.moves.fewest
   var left = offered.filter(puzzle => request.allows(puzzle)), dealt = List<Puzzle>()
   while dealt.size < request.size and not left.is_empty() {
+    invariant dealt.size <= request.size and has_no_repeat(dealt)
+    invariant every puzzle in dealt { offered.has(puzzle) and fits(puzzle, request) }
+    invariant every puzzle in left { offered.has(puzzle) and fits(puzzle, request) }
+    invariant every puzzle in left {
+      every other in dealt { not is_same(puzzle, other) }
+    }
+
+    invariant every puzzle in offered {
+      if fits(puzzle, request) {
+        left.has(puzzle) or any other in dealt { is_same(puzzle, other) }
+      }
+    }
+
     pile = left.filter(puzzle => puzzle.answer.size == moves)
     if puzzles.pick(least_used(pile, dealt), edit rng) is some(puzzle) {
       left.retain(other => other.names() != puzzle.names())
@@ -59,6 +104,8 @@ fn deal(offered: [Puzzle], request: Request, seed: Int) -> List<Puzzle> {
 }
 
 fn least_used(pile: [Puzzle], dealt: [Puzzle]) -> List<Puzzle> {
+  claim every puzzle in result { pile.has(puzzle) }
+
   fewest = pile.map(puzzle => times_used(puzzle, dealt)).min()
   pile.filter(puzzle => times_used(puzzle, dealt) == fewest)
 }

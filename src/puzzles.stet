@@ -156,6 +156,8 @@ fn Puzzle.repeats(self, sheet: [Puzzle]) -> Int {
 
 // Each extra move of surprise makes a puzzle three times as likely.
 pub fn pick(choices: [Puzzle], edit rng: random.Rng) -> Puzzle? {
+  claim if result is some(puzzle) { choices.has(puzzle) }
+
   choices[try rng.weighted(choices.map(puzzle => F64(3.pow(puzzle.surprise()))))]
 }
 
