@@ -43,6 +43,8 @@
 - A numbered line belongs to the coin count of the next line that begins like "Saved coins-6-", or to
   this run's if none follows. Other lines, unknown names, bytes that aren't UTF-8, blanks around a line
   and Windows line endings are ignored.
+- The done file may be a pipe. It can't be a symbolic link that leads out of the working folder or the
+  output folder, which the program's limits refuse to follow. Name the file itself.
 - The output folder is made if it's missing, and files of the same name are replaced. A deck makes the
   folder only once it has puzzles to save.
 - The exit code is 2 for a wrong command line. It's 1 if the done file can't be read, if no puzzles fit,

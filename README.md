@@ -21,6 +21,47 @@ usually take 10 to 20 seconds to make on four cores, and about 140 MB.
 
 The shapes are drawn in [src/shapes.txt](src/shapes.txt), where you can add your own.
 
+## Decks
+
+Any of these options makes a deck in place of a sheet. A deck has no puzzle twice, is spread evenly
+over its move counts, and is listed with the easiest first.
+
+| Option | Meaning | If not given |
+|-|-|-|
+| `--deck N` | how many puzzles, from 1 to 200 | 4 |
+| `--moves A-B` | only puzzles of A to B moves, from 3 to 8. `--moves 5` means 5-5 | 3-8 |
+| `--done FILE` | leave out the puzzles that this file lists | |
+
+`tmp/main 6 3 --moves 7-8` prints the list, whether it fell short, and a line for each page of four:
+
+    1. Butterfly to Line in 7 moves
+    2. Ring to Line in 7 moves
+    3. Triangle to Line in 7 moves
+    Found only 3 of 4
+    Saved coins-6-seed-3-deck-3-moves-7-8-cards-01.svg and coins-6-seed-3-deck-3-moves-7-8-answers-01.svg
+
+The done file is just what earlier runs printed, sheets or decks, for any numbers of coins. Keep the
+"Saved" lines, which say how many coins the puzzles above them have. This gives eight new puzzles each
+time, until they run out and it says "no puzzles fit":
+
+    touch done.txt
+    tmp/main 6 1 --deck 8 --done done.txt | tee -a done.txt
+
+These are the puzzles that there are to choose from, and the time that a deck takes on four cores:
+
+| Coins | 3 moves | 4 | 5 | 6 | 7 | 8 | In all | Time |
+|-:|-:|-:|-:|-:|-:|-:|-:|-:|
+| 4 | 5 | 2 | 0 | 0 | 0 | 0 | 7 | 0.1 s |
+| 5 | 15 | 21 | 5 | 0 | 0 | 0 | 41 | 0.1 s |
+| 6 | 4 | 31 | 25 | 7 | 3 | 0 | 70 | 1 s |
+| 7 | 9 | 52 | 60 | 46 | 11 | 7 | 185 | 15 s |
+| 8 | 9 | 65 | 84 | 70 | 35 | 3 | 266 | 30 s |
+| 9 | 1 | 31 | 89 | 84 | 20 | 1 | 226 | 40 s |
+| 10 | 4 | 28 | 60 | 65 | 20 | 0 | 177 | 50 to 70 s |
+
+A small deck takes as long as a large one, but a range that ends at 3 or 4 moves is much quicker. Ten
+coins take about 130 MB, as much as a sheet.
+
 ## How sure is it?
 
 The proofs are about the rules in [src/rules.stet](src/rules.stet), for coins on a triangular grid
@@ -37,6 +78,10 @@ that has no edge. They cover every run that finishes, and don't show that a run 
   at least two others.
 - Along each line and arc of such a move, the sliding coin never overlaps another, so it can't
   squeeze through a narrow gap. (The proof covers every point with rational grid coordinates.)
+- The puzzles chosen for a deck (`choose` in [src/deck.stet](src/deck.stet)) are all different, are
+  in the range of moves, and aren't among those that were read from the done file. There are as many
+  as were asked for, or else every one that the search found and that fits. Finding them, and reading
+  the options and the done file, are only tested.
 
 **Partly proved: real coins can't do better than the grid**
 
@@ -67,8 +112,12 @@ every move of round coins with no grid, and finds just the grid's.
   saved sheets, and slides round coins along their paths. It checks that each dashed outline is where
   its coin stops, that each title names the shapes that are drawn, and that each picture stays in its
   frame, its card and its page, clear of the others and of the text. The width of text is an estimate.
-- That the puzzles are surprising and differ from one another, that the number of coins out of place
-  is right, and that a seed repeats them.
+- That puzzles are surprising, that a sheet's differ from one another, that the number of coins out
+  of place is right, and that a seed repeats them.
+- That a deck draws on just the puzzles that sheets can have, the order in which it's dealt and listed,
+  and that the same options, seed and done file repeat it. The script above also replays decks, and
+  checks that each answer has its card's number, page and position.
 
 `stet prove --thorough` checks the proofs, and `stet test --thorough --scripts` runs the tests.
-[slow/every_count.sh](slow/every_count.sh) replays more sheets, for every number of coins.
+[slow/every_count.sh](slow/every_count.sh) replays more sheets and decks, for every number of coins.
+[slow/every_puzzle.sh](slow/every_puzzle.sh) deals every puzzle there is, and checks the table's counts.
