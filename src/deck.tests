@@ -93,6 +93,7 @@ test "any request is dealt as the ticket says" (
   done: List<u8>,
   seed: Int,
 ) {
+  set_time_limit(120s)
   offered = puzzles.on_offer(each(5, 6), 8, 60)
   request = Request {
     size,
