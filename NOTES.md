@@ -1,10 +1,9 @@
 # Notes
 
 ## Open questions
-- **Does "least used so far" count the done file's puzzles?** It's taken to mean this deck alone, since
-  the ticket only says that done puzzles are left out.
-- **What if a page would replace the done file?** Files of the same name are replaced, but the done
-  file is never changed. The second rule wins: the run exits with 1 and saves nothing.
+- **Should `--with` override `--done` or `--moves`?** The ticket doesn't say, and a lost card is likely to
+  be in the done file. Rule 8 keeps such a puzzle out of the deck, and rule 11 forbids a deck without
+  it. So the run exits with 1, gives the title and saves nothing. Leaving off that option gets the card.
 
 ## Rules that always hold
 1. A move slides one coin, and the rest stay where they are.
@@ -19,6 +18,8 @@
    the same if they have the same start name and the same goal name.
 9. A deck is short only when no more puzzles fit, of all that a sheet of those coins could offer.
 10. The done file is never changed.
+11. A deck that's saved has every puzzle that was named.
+12. A named puzzle has the same shapes, count and answer as when it's dealt by chance.
 
 ## Other rules
 - A coin may pass through a gap that's exactly as wide as itself.
@@ -34,6 +35,13 @@
 - A deck is dealt one from each move count in turn, fewest moves first, passing over counts that have
   run out. Within a count it takes a puzzle whose shapes are least used so far: the times that its
   start has been a start, plus the times that its goal has been a goal. The seed picks among those.
+  Only this deck's puzzles count as uses, and not the done file's.
+- Named puzzles are dealt before the rest, and count toward the deck's size. Each is a use of its start
+  and its goal, but doesn't use up its move count's turn. Nothing marks it as named.
+- A title is two printed names joined by " to ". Capitals and blanks around the whole title don't
+  matter, but blanks inside it do.
+- A puzzle that's named twice is dealt once, and counts once toward the deck's size. The order of the
+  titles doesn't change the deck.
 - A deck is listed by fewest moves, then alphabetically by start name, then by goal name.
 - A deck's pages have four cards each, in the list's order and with its numbers. An answer has the same
   number, page and position as its card. On a short last page the cards keep their size.
@@ -47,6 +55,9 @@
   output folder, which the program's limits refuse to follow. Name the file itself.
 - The output folder is made if it's missing, and files of the same name are replaced. A deck makes the
   folder only once it has puzzles to save.
-- The exit code is 2 for a wrong command line. It's 1 if the done file can't be read, if no puzzles fit,
-  or if a sheet or a page can't be saved. A failure prints nothing on standard output, and only a
-  failed save can leave files behind: those that were saved before it.
+- If a page would replace the done file, the run exits with 1 and saves nothing.
+- The exit code is 2 for a wrong command line, which includes a title that isn't two shapes of this
+  coin count, and naming more puzzles than the deck's size. It's 1 if the done file can't be read, if a
+  title is no puzzle that a sheet could offer, if no puzzles fit, or if a sheet or a page can't be saved.
+- A message about a title has it as it was typed. A failure prints nothing on standard output, and only
+  a failed save can leave files behind: those that were saved before it.
