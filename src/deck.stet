@@ -26,7 +26,11 @@ pub MoveRange is FromText {
 }
 
 // What the family asks for.
-pub data Request { size: DeckSize, moves: MoveRange, done: Set<Names> }
+pub data Request { size: DeckSize, moves: MoveRange, done: Set<Names>, named: Set<Names> = Set() }
+  where named.size <= size
+
+// A named puzzle that isn't on offer, is outside the range or is done.
+pub data Unavailable { names: Names }
 
 fn Request.allows(self, puzzle: Puzzle) -> Bool {
   @moves.fewest <= puzzle.answer.size <= @moves.most and not @done.has(puzzle.names())
@@ -54,12 +58,23 @@ spec fn has_all_that_fit(deck: [Puzzle], offered: [Puzzle], request: Request) ->
   }
 }
 
+spec fn is_called(puzzle: Puzzle, names: Names) -> Bool {
+  puzzle.start.name == names.start and puzzle.goal.name == names.goal
+}
+
+spec fn is_available(names: Names, offered: [Puzzle], request: Request) -> Bool {
+  any puzzle in offered { is_called(puzzle, names) and fits(puzzle, request) }
+}
+
 // A deck's puzzles, in the order that they're listed.
 pub fn choose(offered: [Puzzle], request: Request, seed: Int) -> List<Puzzle> {
-  claim has_no_repeat(result)
-  claim every puzzle in result { offered.has(puzzle) and fits(puzzle, request) }
-  claim result.size <= request.size
-  claim result.size == request.size or has_all_that_fit(result, offered, request)
+  claim succeeds == every names in request.named { is_available(names, offered, request) }
+  claim if succeeds {
+    has_no_repeat(result)
+      and every puzzle in result { offered.has(puzzle) and fits(puzzle, request) }
+      and result.size <= request.size
+      and (result.size == request.size or has_all_that_fit(result, offered, request))
+  }
 
   var deck = deal(offered, request, seed)
   deck.sort_by(
@@ -68,15 +83,20 @@ pub fn choose(offered: [Puzzle], request: Request, seed: Int) -> List<Puzzle> {
   deck
 }
 
-// Deals one puzzle from each move count in turn, round and round.
+// Deals the named puzzles, and then one from each move count in turn, round and round.
 fn deal(offered: [Puzzle], request: Request, seed: Int) -> List<Puzzle> {
-  claim has_no_repeat(result)
-  claim every puzzle in result { offered.has(puzzle) and fits(puzzle, request) }
-  claim result.size <= request.size
-  claim result.size == request.size or has_all_that_fit(result, offered, request)
+  claim succeeds == every names in request.named { is_available(names, offered, request) }
+  claim if succeeds {
+    has_no_repeat(result)
+      and every puzzle in result { offered.has(puzzle) and fits(puzzle, request) }
+      and result.size <= request.size
+      and (result.size == request.size or has_all_that_fit(result, offered, request))
+  }
 
   var rng = random.new(seed), moves = request.moves.fewest
-  var left = offered.filter(puzzle => request.allows(puzzle)), dealt = List<Puzzle>()
+  var left = offered.filter(puzzle => request.allows(puzzle))
+  var dealt = find_named(left, request.named)
+  left.retain(puzzle => not request.named.has(puzzle.names()))
   while dealt.size < request.size and not left.is_empty() {
     invariant dealt.size <= request.size and has_no_repeat(dealt)
     invariant every puzzle in dealt { offered.has(puzzle) and fits(puzzle, request) }
@@ -101,6 +121,16 @@ fn deal(offered: [Puzzle], request: Request, seed: Int) -> List<Puzzle> {
   }
 
   dealt
+}
+
+fn find_named(allowed: [Puzzle], named: Set<Names>) -> List<Puzzle> {
+  var found = List<Puzzle>()
+  for names in named {
+    found.push(allowed.first_where(puzzle => puzzle.names() == names)
+      else fail Unavailable { names })
+  }
+
+  found
 }
 
 fn least_used(pile: [Puzzle], dealt: [Puzzle]) -> List<Puzzle> {

@@ -61,15 +61,50 @@ test "the seed decides among the least used, and favors surprise" {
   expect 700 < firsts.count(first => first == pair[1]) < 800
 }
 
+const boot_to_line = Names { start: "Boot", goal: "Line" }
+
+test "a named puzzle doesn't use up its move count's turn" {
+  dealt = deal(four_coins(), Request { ..any_of(4), named: Set.of([boot_to_line]) }, each(1, 2, 3))
+  expect dealt[0].names() == boot_to_line
+  expect dealt.map(puzzle => puzzle.answer.size) == [3, 3, 4, 3]
+}
+
+test "a named puzzle that's done, out of range or not on offer is refused" {
+  asked = Request { ..any_of(4), named: Set.of([boot_to_line]) }
+  (offered, request) = each(
+    (four_coins(), Request { ..asked, done: asked.named }),
+    (four_coins(), Request { ..asked, moves: MoveRange { fewest: 4 } }),
+    (four_coins().filter(puzzle => puzzle.start.name != "Boot"), asked),
+    (List<Puzzle>(), asked),
+  )
+  expect choose(offered, request, 1) fails Unavailable {
+    names: Names { start: "Boot", goal: "Line" },
+  }
+}
+
+test "every puzzle is the same when it's named as when it's dealt by chance" {
+  offered = puzzles.on_offer(each(4, 5, 6), 8, 200)
+  for puzzle in choose(offered, any_of(200), 1) {
+    expect choose(offered, Request { ..any_of(1), named: Set.of([puzzle.names()]) }, 2) == [puzzle]
+  }
+}
+
 // Follows the ticket's words with a pile for each move count, and lets the deck break the ties.
 fn expect_dealt_by_the_rules(dealt: [Puzzle], offered: [Puzzle], request: Request) {
   var piles = List.filled(9, List<Puzzle>())
   for puzzle in offered {
     is_done = request.done.has(Names { start: puzzle.start.name, goal: puzzle.goal.name })
-    if not is_done { piles[puzzle.answer.size].push(puzzle) }
+    is_named = request.named.has(puzzle.names())
+    if not is_done and not is_named { piles[puzzle.answer.size].push(puzzle) }
   }
 
-  var uses = Map<Text, Int>(), next = 0
+  var uses = Map<Text, Int>(), next = request.named.size
+  expect Set.of(dealt[..next].map(puzzle => puzzle.names())) == request.named
+  for puzzle in dealt[..next] {
+    expect offered.has(puzzle)
+    for role in roles(puzzle) { uses.increment(role) }
+  }
+
   for _round in 0..request.size {
     for moves in request.moves.fewest..=request.moves.most {
       if next == request.size or piles[moves].is_empty() { continue }
@@ -91,6 +126,7 @@ test "any request is dealt as the ticket says" (
   a: MoveCount,
   b: MoveCount,
   done: List<u8>,
+  picks: List<u8>,
   seed: Int,
 ) {
   set_time_limit(120s)
@@ -102,6 +138,14 @@ test "any request is dealt as the ticket says" (
   }
 
   expect_dealt_by_the_rules(deal(offered, request, seed), offered, request)
+
+  allowed = offered.filter(puzzle => request.allows(puzzle))
+  if allowed.is_empty() { return }
+  named = picks.first_items(size).map(at => allowed[at % allowed.size].names())
+  naming = Request { ..request, named: Set.of(named) }
+  expect_dealt_by_the_rules(deal(offered, naming, seed), offered, naming)
+  expect choose(offered, Request { ..request, named: Set.of(named.reversed()) }, seed)
+    == choose(offered, naming, seed)
 }
 
 test "six coins, which have five move counts, are dealt as the ticket says" {
