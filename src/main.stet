@@ -5,6 +5,7 @@ import ./deck { DeckSize, MoveRange, Request }
 import ./done { DoneList }
 import ./puzzles { Names, Puzzle, per_sheet }
 import ./shapes { CoinCount }
+import ./titles
 
 // Makes four sliding coin puzzles, or a deck of them, and saves their cards and answers as SVG.
 data Options {
@@ -15,6 +16,8 @@ data Options {
   moves: MoveRange?,  // make a deck whose puzzles take A to B moves, from 3 to 8
   // make a deck without the puzzles in FILE, which holds what earlier runs printed
   done: cli.File?,
+  // make a deck that has the puzzle "START to GOAL", such as "Ring to Line"
+  titles: List<cli.AnyText>,
 }
 
 Options is cli.Cli {
@@ -23,7 +26,8 @@ Options is cli.Cli {
   out as "-o --out FOLDER",
   deck as "--deck N",
   moves as "--moves A-B",
-  done as "--done FILE"
+  done as "--done FILE",
+  titles as "--with TITLE"
 }
 
 type NoPuzzles {}
@@ -40,7 +44,10 @@ PageIsDoneFile is Shown {
 
 fn run(options: Options) {
   folder: Path = options.out?.path() else "."
-  if options.deck is none and options.moves is none and options.done is none {
+  if options.deck is none
+      and options.moves is none
+      and options.done is none
+      and options.titles.is_empty() {
     make_sheet(options, folder)
   } else {
     make_deck(options, folder)
@@ -60,13 +67,21 @@ fn make_sheet(options: Options, folder: Path) {
 }
 
 fn make_deck(options: Options, folder: Path) {
+  size = options.deck else per_sheet
+  named = titles.read_all(options.titles.map(title => title.text()), options.coins, size)
   request = Request {
-    size: options.deck else per_sheet,
+    size,
     moves: options.moves else MoveRange {},
     done: if options.done is some(file) { read_done(file.path(), options.coins) } else { Set() },
+    named: Set.of(named.keys()),
   }
 
-  chosen = deck.choose(puzzles.on_offer(options.coins, request.moves.most), request, options.seed)
+  offered = puzzles.on_offer(options.coins, request.moves.most)
+  chosen = deck.choose(offered, request, options.seed) catch e {
+    problem: titles.Problem = if request.done.has(e.names) { :done } else { :not_offered }
+    fail titles.Refused { title: named[e.names], problem }
+  }
+
   if chosen.is_empty() { fail NoPuzzles {} }
 
   name = "coins-{options.coins}-seed-{options.seed}-deck-{chosen.size}-moves-{request.moves}"
@@ -105,8 +120,20 @@ fn print_list(all: [Puzzle]) {
   }
 }
 
+// `io.report` would escape a title's quotes and tabs, and it has to be shown as it was typed.
+fn report_title(refused: titles.Refused) -> u8 {
+  io.print_error("coins: \"{refused.title}\" {refused.problem.message}")
+  refused.problem.exit_code
+}
+
 fn main() -> u8 {
   options = cli.read<Options>("coins") catch e { return cli.report(e) }
-  run(options) catch e { return io.report(1, "coins: {e}") }
+  run(options) catch e {
+    return match e {
+      titles.Refused(refused) => report_title(refused)
+      else => io.report(1, "coins: {e}")
+    }
+  }
+
   0
 }
