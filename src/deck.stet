@@ -66,11 +66,18 @@ spec fn is_available(names: Names, offered: [Puzzle], request: Request) -> Bool 
   any puzzle in offered { is_called(puzzle, names) and fits(puzzle, request) }
 }
 
+spec fn has_all_named(deck: [Puzzle], named: Set<Names>) -> Bool {
+  every names in named {
+    any puzzle in deck { is_called(puzzle, names) }
+  }
+}
+
 // A deck's puzzles, in the order that they're listed.
 pub fn choose(offered: [Puzzle], request: Request, seed: Int) -> List<Puzzle> {
   claim succeeds == every names in request.named { is_available(names, offered, request) }
   claim if succeeds {
     has_no_repeat(result)
+      and has_all_named(result, request.named)
       and every puzzle in result { offered.has(puzzle) and fits(puzzle, request) }
       and result.size <= request.size
       and (result.size == request.size or has_all_that_fit(result, offered, request))
@@ -88,6 +95,7 @@ fn deal(offered: [Puzzle], request: Request, seed: Int) -> List<Puzzle> {
   claim succeeds == every names in request.named { is_available(names, offered, request) }
   claim if succeeds {
     has_no_repeat(result)
+      and has_all_named(result, request.named)
       and every puzzle in result { offered.has(puzzle) and fits(puzzle, request) }
       and result.size <= request.size
       and (result.size == request.size or has_all_that_fit(result, offered, request))
@@ -99,6 +107,7 @@ fn deal(offered: [Puzzle], request: Request, seed: Int) -> List<Puzzle> {
   left.retain(puzzle => not request.named.has(puzzle.names()))
   while dealt.size < request.size and not left.is_empty() {
     invariant dealt.size <= request.size and has_no_repeat(dealt)
+    invariant has_all_named(dealt, request.named)
     invariant every puzzle in dealt { offered.has(puzzle) and fits(puzzle, request) }
     invariant every puzzle in left { offered.has(puzzle) and fits(puzzle, request) }
     invariant every puzzle in left {
@@ -124,8 +133,21 @@ fn deal(offered: [Puzzle], request: Request, seed: Int) -> List<Puzzle> {
 }
 
 fn find_named(allowed: [Puzzle], named: Set<Names>) -> List<Puzzle> {
+  claim succeeds == has_all_named(allowed, named)
+  claim if succeeds {
+    result.size == named.size
+      and has_no_repeat(result)
+      and has_all_named(result, named)
+      and every puzzle in result { allowed.has(puzzle) and named.has(puzzle.names()) }
+  }
+
   var found = List<Puzzle>()
-  for names in named {
+  for _at, names in named.keys() {
+    invariant found.size == _at
+    invariant every i in 0.._at {
+      allowed.has(found[i]) and is_called(found[i], named.keys()[i])
+    }
+
     found.push(allowed.first_where(puzzle => puzzle.names() == names)
       else fail Unavailable { names })
   }
