@@ -7,6 +7,7 @@ or decks may be named in the arguments, each as a command line, such as "6 1 --d
 import cmath
 import os
 import re
+import shlex
 import subprocess
 import sys
 from collections import Counter
@@ -231,10 +232,11 @@ def check_page(files, listed, first, count, seed):
 
 
 CASES = ["4 1", "5 1", "6 1", "7 1", "10 9", "4 1 --deck 7", "5 2 --deck 200", "6 3 --deck 10 --moves 6-8"]
+CASES.append("6 1 --deck 5 --with 'Ring to Line' --with 'triangle to stairs'")
 
 for case in sys.argv[1:] or CASES:
-    count, seed, *options = case.split()
-    output = subprocess.check_output([os.environ["PROGRAM"], *case.split()], text=True)
+    count, seed, *options = shlex.split(case)
+    output = subprocess.check_output([os.environ["PROGRAM"], *shlex.split(case)], text=True)
     print(output, end="", flush=True)
     listed = [line for line in output.splitlines() if not line.startswith(("Found only ", "Saved "))]
     pages = re.findall(r"^Saved (\S+) and (\S+)$", output, re.MULTILINE)

@@ -24,3 +24,13 @@ cat first.txt deck.txt > done.txt
 (cd first && "$PROGRAM" 6 1 --deck 200 --done ../done.txt) > rest.txt
 grep -qx 'Found only 36 of 200' rest.txt
 test "$(cat done.txt rest.txt | sed -n 's/^[0-9]*\. //p' | sort -u | wc -l)" -eq 70
+
+# Naming all 70, last first, makes the same list and pages as dealing them by chance.
+"$PROGRAM" 6 1 --deck 70 --out chance > chance.txt
+sed -n 's/^[0-9]*\. \(.*\) in . moves$/\1/p' chance.txt > titles.txt
+set --
+while read -r title; do set -- --with "$title" "$@"; done < titles.txt
+test $# -eq 140
+"$PROGRAM" 6 1 --deck 70 --out named "$@" > named.txt
+diff chance.txt named.txt
+diff chance named
