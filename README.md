@@ -31,6 +31,7 @@ over its move counts, and is listed with the easiest first.
 | `--deck N` | how many puzzles, from 1 to 200 | 4 |
 | `--moves A-B` | only puzzles of A to B moves, from 3 to 8. `--moves 5` means 5-5 | 3-8 |
 | `--done FILE` | leave out the puzzles that this file lists | |
+| `--with "START to GOAL"` | put this puzzle in the deck. It may be given several times | |
 
 `tmp/main 6 3 --moves 7-8` prints the list, whether it fell short, and a line for each page of four:
 
@@ -47,6 +48,15 @@ time, until they run out and it says "no puzzles fit":
     touch done.txt
     tmp/main 6 1 --deck 8 --done done.txt | tee -a done.txt
 
+To replace a lost card, or make a favorite for a friend, ask for it by its printed title, with or
+without capitals. This makes just that card and its answer:
+
+    tmp/main 6 1 --deck 1 --with "Ring to Line"
+
+Named puzzles count toward the deck's size, and the rest are dealt as usual. Not every two shapes make a
+puzzle: Raft to Ring takes too few moves to be surprising. If a title makes none, or its puzzle is in
+the done file or outside the range of moves, the run says so and saves nothing.
+
 These are the puzzles that there are to choose from, and the time that a deck takes on four cores:
 
 | Coins | 3 moves | 4 | 5 | 6 | 7 | 8 | In all | Time |
@@ -59,8 +69,8 @@ These are the puzzles that there are to choose from, and the time that a deck ta
 | 9 | 1 | 31 | 89 | 84 | 20 | 1 | 226 | 40 s |
 | 10 | 4 | 28 | 60 | 65 | 20 | 0 | 177 | 50 to 70 s |
 
-A small deck takes as long as a large one, but a range that ends at 3 or 4 moves is much quicker. Ten
-coins take about 130 MB, as much as a sheet.
+A small deck takes as long as a large one, even if all its puzzles are named, but a range that ends at
+3 or 4 moves is much quicker. Ten coins take about 130 MB, as much as a sheet.
 
 ## How sure is it?
 
@@ -82,6 +92,9 @@ that has no edge. They cover every run that finishes, and don't show that a run 
   in the range of moves, and aren't among those that were read from the done file. There are as many
   as were asked for, or else every one that the search found and that fits. Finding them, and reading
   the options and the done file, are only tested.
+- The chosen puzzles include every one that was named, with the shapes and the answer that the search
+  found. Choosing fails just when a named puzzle wasn't found, is out of range or was read as done.
+  Reading the titles, and saving the chosen puzzles, are only tested.
 
 **Partly proved: real coins can't do better than the grid**
 
@@ -117,6 +130,8 @@ every move of round coins with no grid, and finds just the grid's.
 - That a deck draws on just the puzzles that sheets can have, the order in which it's dealt and listed,
   and that the same options, seed and done file repeat it. The script above also replays decks, and
   checks that each answer has its card's number, page and position.
+- That a named puzzle's card and answer are the same as when it's dealt by chance. A script names all
+  70 six-coin puzzles, and compares the pages.
 
 `stet prove --thorough` checks the proofs, and `stet test --thorough --scripts` runs the tests.
 [slow/every_count.sh](slow/every_count.sh) replays more sheets and decks, for every number of coins.
