@@ -78,23 +78,25 @@ The proofs are about the rules in [src/rules.stet](src/rules.stet), for coins on
 that has no edge. They cover every run that finishes, and don't show that a run will.
 
 **Proved**
-- The move count is the smallest possible on the grid. No legal game makes the goal or its mirror
-  image in fewer moves, wherever it ends up and by however many sixths of a circle it's turned. The
-  proof ends at the words "5 moves" (`move_count` in [src/cards.stet](src/cards.stet)), and includes:
-  - that the search tries every legal move, however far afield the coin slides;
-  - that it treats two arrangements as one just when they're the same shape, or mirror images;
-  - that it misses no shorter game, wherever it stops, and that an answer is as short as it said.
+- Nobody can beat the move count on the grid, however far afield the coins slide. That holds wherever
+  the goal ends up, however many sixths of a circle it's turned, and for its mirror image too. The
+  proof reaches as far as the words "5 moves" (`move_count` in [src/cards.stet](src/cards.stet)).
 - A move that the program accepts shifts one coin, leaves the rest where they are, and ends touching
   at least two others.
-- Along each line and arc of such a move, the sliding coin never overlaps another, so it can't
-  squeeze through a narrow gap. (The proof covers every point with rational grid coordinates.)
-- The puzzles chosen for a deck (`choose` in [src/deck.stet](src/deck.stet)) are all different, are
-  in the range of moves, and aren't among those that were read from the done file. There are as many
-  as were asked for, or else every one that the search found and that fits. Finding them, and reading
-  the options and the done file, are only tested.
-- The chosen puzzles include every one that was named, with the shapes and the answer that the search
-  found. Choosing fails just when a named puzzle wasn't found, is out of range or was read as done.
-  Reading the titles, and saving the chosen puzzles, are only tested.
+- During such a move, the sliding coin never overlaps another, so it can't squeeze through a narrow
+  gap. The proof covers each point of the slide whose grid coordinates are fractions.
+- A deck has no puzzle twice, and none that's done or outside the range of moves.
+- A deck has as many puzzles as were asked for, or else every one that the search found and that fits.
+- A deck has every named puzzle, with the shapes and the answer that the search found. A named puzzle
+  is turned down just when the search didn't find it, or it's done or outside the range.
+
+The three rules for decks are proved of the step that chooses the puzzles (`choose` in
+[src/deck.stet](src/deck.stet)). Reading the options, the titles and the done file is only tested, and
+so is printing and saving the deck. A puzzle counts as done only if its line in the file was understood.
+
+The search doesn't find every puzzle, since it stops at a fixed limit. With eight coins or more, a deck
+may fall short, or a title be turned down, even though such a puzzle exists. The limit never makes a
+count wrong.
 
 **Partly proved: real coins can't do better than the grid**
 
@@ -103,9 +105,9 @@ On a real table, the count is the smallest only if these hold too. The lemmas ar
 - *A coin can't rest against two others off the grid.* It's proved that two coins less than two
   widths apart have two cells that touch both, and that two exactly that far apart have one. That
   leaves no other place because two circles meet at no more points, which is taken from geometry.
-- *A coin can't slide anywhere that the grid's steps can't reach.* It's proved, for rational points,
-  that discs around the cells cover the table, and that wherever a coin has room to cross from one
-  disc to another, the grid has that step. Joining those along a whole slide is argued in a comment.
+- *A coin can't slide anywhere that the grid's steps can't reach.* It's proved that wherever a real coin
+  has room to cross from around one cell to around another, the grid has that step. Again that's for
+  points whose coordinates are fractions. Joining the steps into a whole slide is only argued in a comment.
 - *A goal can't be made at some other angle.* Two coins that touch lie along a line of the grid, and
   a test checks that each shape is in one piece.
 
@@ -113,9 +115,9 @@ The first two are also tested: before each move of the answers that it replays, 
 every move of round coins with no grid, and finds just the grid's.
 
 **Checked on every run**
-- Before a puzzle is drawn, its answer is played by the rules, and has to make the goal. It's proved
-  that this check passes only if each of the answer's paths is a legal slide in its turn, and they
-  end in the goal's shape. That may be shifted or turned, but can't be the goal's mirror image.
+- The answer solves its card in the printed number of moves. The program plays each answer before
+  drawing it, and stops if it fails. It's proved that an answer passes only if every slide is legal
+  and they make the goal on the card, which may be shifted or turned, but not turned over.
 
 **Only tested**
 - That the search finds puzzles, and makes only legal moves, so that the check above passes. It's
