@@ -49,3 +49,50 @@ These keep to NOTES.md, but could hurt a user. The worst is first.
    is only about the words. Up to seven coins it hides nothing, and with eight it hides at least 11
    puzzles. `8 1 --deck 1 --with "Mountain to Line"` is refused, though it takes 8 moves with three coins
    out of place. `8 1 --moves 8` says "Found only 3 of 4", though at least seven more take 8 moves.
+
+## 2027-01-08, a second look at the same code (fd3f274)
+
+One more small bug was found. No single run that finished gave a wrong card, count or answer. The bug
+above, with two `--done` files, is still there.
+
+### What was tried
+- A new breadth-first solver, which keeps mirror images apart, couldn't beat any of the 972 counts. That
+  includes the 403 for 9 and 10 coins, which the first review didn't solve. For 4 to 7 coins, it found no
+  surprising puzzle that's lost by showing the wrong mirror image of a goal.
+- 46 sheets of 7 to 10 coins kept the rules on repeats and order, and each of their cards and answers was
+  drawn just as in a deck. A named ten-coin answer was the same on one core as on four.
+- The smallest answer, the longest path and the longest seed are all legible in a browser. A sheet's
+  cards and its answers each print on one Letter page.
+- 100 runs that were sent a signal at a random moment left no page or list cut short, and no stray file.
+  Also tried: two runs that save the same names, odd folder names, a full standard output, and a done
+  file with a UTF-8 byte order mark.
+- Shapes of one's own, as README.md invites, in a copy of the project.
+
+### Bugs
+**1. Two runs at once can leave one run's card beside the other's answer, and both report success.**
+
+    tmp/main 4 1 --deck 1 --with "Boot to Line" &
+    tmp/main 4 1 --deck 1 --with "Diamond to Line"; wait
+    grep -o '>[A-Za-z]* to Line<' coins-4-seed-1-deck-1-moves-3-8-*.svg
+
+- *Right answer:* the card and the answer that are left are of the same puzzle, or a run fails and says
+  so. NOTES.md lets one run replace the other's files, but by rule 4 the answer with a card's number
+  solves that card.
+- *What it did:* in 27 of 200 tries, Puzzle 1 and Answer 1 were different puzzles, such as Diamond to Line
+  and Boot to Line. Both runs exited 0. It's small, since the runs have to save at nearly the same
+  moment, and the titles show the mismatch.
+
+### For the owner to decide
+1. **Stopping a run can leave the same mismatch.** When a deck replaced a different one of the same name,
+   7 of the 100 signalled runs left a new page of cards beside an old page of answers. Like the bug, this
+   comes only when two decks share their file names, which is the first review's first question.
+2. **One lost card takes as long as every puzzle.** `10 1 --deck 1 --with "Fish to Anchor"` took 38 s on
+   four cores and 97 s on one, where the sheet `10 1` took 6 s on four. README.md says so, but replacing
+   one card is what `--with` is for.
+3. **Adding a shape has traps, and README.md doesn't give the file's format.** None of these touches the
+   shapes that come with the program.
+   - A blank line at the end of src/shapes.txt stops the build with "it stopped with Index on line 19",
+     which doesn't name that file. A drawing that's off the grid stops it without naming the shape.
+   - With a five-coin shape called "Line in sand", the done file never counts a puzzle that has it as the
+     goal. All seven were dealt again, with no warning.
+   - Capitals matter outside A to Z: a shape called "Éclair" can't be asked for as "éclair".
