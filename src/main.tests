@@ -472,3 +472,48 @@ test "the help shows how to name a puzzle" with scenarios {
     expect help.contains("--with TITLE") and help.contains(`"START to GOAL"`)
   })
 }
+
+test "a second deck takes other names, and repeating it makes no copy" with scenarios {
+  with_tool(() => {
+    name = "coins-4-seed-1-deck-1-moves-3-8"
+    first = "1. Boot to Line in 3 moves\nSaved {name}-cards-01.svg and {name}-answers-01.svg\n"
+    expect run_command("4 1 --deck 1 --with 'Boot to Line'") == CommandResult { stdout: first }
+    card = read_file("{name}-cards-01.svg")
+
+    stdout = """
+      1. Diamond to Line in 4 moves
+      Saved {name}-set-2-cards-01.svg and {name}-set-2-answers-01.svg
+
+      """
+    for _ in 0..2 {
+      expect run_command("4 1 --deck 1 --with 'Diamond to Line'") == CommandResult { stdout }
+    }
+
+    expect read_file("{name}-cards-01.svg") == card
+    expect io.list_names(".").count(file => file.starts_with(name)) == 4
+  })
+}
+
+test "any one file that differs, even a done file, moves the whole deck on" with scenarios {
+  with_tool(() => {
+    name = "coins-4-seed-1-deck-7-moves-3-8"
+    (older, done_file) = ("{name}-answers-02.svg", "{name}-set-2-cards-01.svg")
+    write_file(older, "an older page\n")
+    write_file(done_file, "nothing yet\n")
+    stdout = """
+      1. Boot to Line in 3 moves
+      2. Diamond to Hockey stick in 3 moves
+      3. Diamond to Zigzag in 3 moves
+      4. Propeller to Hockey stick in 3 moves
+      5. Propeller to Zigzag in 3 moves
+      6. Diamond to Line in 4 moves
+      7. Propeller to Line in 4 moves
+      Saved {name}-set-3-cards-01.svg and {name}-set-3-answers-01.svg
+      Saved {name}-set-3-cards-02.svg and {name}-set-3-answers-02.svg
+
+      """
+    expect run_command("4 1 --deck 7 --done {done_file}") == CommandResult { stdout }
+    expect read_file(older) == "an older page\n" and read_file(done_file) == "nothing yet\n"
+    expect io.list_names(".").count(file => file.starts_with(name)) == 2 + 4
+  })
+}
