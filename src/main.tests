@@ -1,4 +1,5 @@
 // These tests run the real main on a simulated machine.
+import sim
 import server/scenarios { CommandResult, read_file, run_command, write_file }
 
 fn with_tool(scene: fn()) {
@@ -515,5 +516,26 @@ test "any one file that differs, even a done file, moves the whole deck on" with
     expect run_command("4 1 --deck 7 --done {done_file}") == CommandResult { stdout }
     expect read_file(older) == "an older page\n" and read_file(done_file) == "nothing yet\n"
     expect io.list_names(".").count(file => file.starts_with(name)) == 2 + 4
+  })
+}
+
+const boot = "4 1 --deck 1 --with 'Boot to Line'"
+const diamond = "4 1 --deck 1 --with 'Diamond to Line'"
+
+test "two runs at once leave what they would have one after the other" with scenarios {
+  with_tool(() => scenarios.check_concurrent(boot, diamond))
+}
+
+test "a run that's stopped doesn't leave its card beside an earlier answer" with scenarios {
+  with_tool(() => {
+    expect run_command(boot).exit_code == 0
+    operation = each(1..=40)
+    (_, stopped) = sim.pause_at_file_operation(operation, 1m, () => run_command(diamond), sim.kill)
+    if operation == 40 { expect stopped is none }  // So no operation was left out.
+
+    for kind in ["cards", "answers"] {
+      page = read_file("coins-4-seed-1-deck-1-moves-3-8-{kind}-01.svg") else panic("no page")
+      expect page.contains(">Boot to Line<")
+    }
   })
 }
