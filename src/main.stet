@@ -67,6 +67,9 @@ fn make_sheet(options: Options, folder: Path) {
 }
 
 fn make_deck(options: Options, folder: Path) {
+  // A deck only adds files under names that are free, so it changes no page and no done file.
+  claim never uses files except [files.read, io.make_folders, io.save_new]
+
   size = options.deck else per_sheet
   named = titles.read_all(options.titles.map(title => title.text()), options.coins, size)
   request = Request {
