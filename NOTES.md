@@ -17,9 +17,12 @@
 8. A deck never has a puzzle twice, or one that's done or outside the range of moves. Two puzzles are
    the same if they have the same start name and the same goal name.
 9. A deck is short only when no more puzzles fit, of all that a sheet of those coins could offer.
-10. The done file is never changed.
+10. No done file is ever changed.
 11. A deck that's saved has every puzzle that was named.
 12. A named puzzle has the same shapes, count and answer as when it's dealt by chance.
+13. A deck never replaces a file with different contents, even when runs overlap or are stopped.
+14. Runs that overlap each get a whole set of pages. A stopped run may leave pages missing, but never a
+    card beside another puzzle's answer.
 
 ## Other rules
 - A coin may pass through a gap that's exactly as wide as itself.
@@ -53,11 +56,14 @@
   and Windows line endings are ignored.
 - The done file may be a pipe. It can't be a symbolic link that leads out of the working folder or the
   output folder, which the program's limits refuse to follow. Name the file itself.
-- The output folder is made if it's missing, and files of the same name are replaced. A deck makes the
-  folder only once it has puzzles to save.
-- If a page would replace the done file, the run exits with 1 and saves nothing.
+- The output folder is made if it's missing. A deck makes it only once it has puzzles to save.
+- A deck also passes over a set if one of its names is a folder, a link that can't be followed or a file
+  that it may not read.
+- Only the first set with room counts. So once an earlier set's files are removed, repeating a later
+  deck saves it again under those names.
 - The exit code is 2 for a wrong command line, which includes a title that isn't two shapes of this
   coin count, and naming more puzzles than the deck's size. It's 1 if the done file can't be read, if a
   title is no puzzle that a sheet could offer, if no puzzles fit, or if a sheet or a page can't be saved.
 - A message about a title has it as it was typed. A failure prints nothing on standard output, and only
-  a failed save can leave files behind: those that were saved before it.
+  a failed save can leave files behind: those that were saved before it. A run that's killed may also
+  leave a hidden, unfinished file.

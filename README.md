@@ -41,6 +41,12 @@ over its move counts, and is listed with the easiest first.
     Found only 3 of 4
     Saved coins-6-seed-3-deck-3-moves-7-8-cards-01.svg and coins-6-seed-3-deck-3-moves-7-8-answers-01.svg
 
+A sheet replaces files of the same name, but a deck never does. It keeps those names if each of its
+files is missing or already exactly the same. Otherwise they all get `-set-2` before `-cards` and
+`-answers`, or else `-set-3`, and so on, and the "Saved" lines give the real names. So repeating a run
+makes no second copy, and fills in any pages that a stopped run left out. Several runs may share a
+folder at once.
+
 The done file is just what earlier runs printed, sheets or decks, for any numbers of coins. Keep the
 "Saved" lines, which say how many coins the puzzles above them have. This gives eight new puzzles each
 time, until they run out and it says "no puzzles fit":
@@ -89,10 +95,13 @@ that has no edge. They cover every run that finishes, and don't show that a run 
 - A deck has as many puzzles as were asked for, or else every one that the search found and that fits.
 - A deck has every named puzzle, with the shapes and the answer that the search found. A named puzzle
   is turned down just when the search didn't find it, or it's done or outside the range.
+- Making a deck only reads files, makes folders and saves under names that are free. So it replaces no
+  page and changes no done file. That relies on Stet's `io.save_new` to refuse a name that's taken. On
+  a few disks, such as some shared folders, it can miss a file that another program makes just then.
 
-The three rules for decks are proved of the step that chooses the puzzles (`choose` in
+The three rules for a deck's puzzles are proved of the step that chooses them (`choose` in
 [src/deck.stet](src/deck.stet)). Reading the options, the titles and the done file is only tested, and
-so is printing and saving the deck. A puzzle counts as done only if its line in the file was understood.
+so is printing the deck. A puzzle counts as done only if its line in the file was understood.
 
 The search doesn't find every puzzle, since it stops at a fixed limit. With eight coins or more, a deck
 may fall short, or a title be turned down, even though such a puzzle exists. The limit never makes a
@@ -134,6 +143,8 @@ every move of round coins with no grid, and finds just the grid's.
   checks that each answer has its card's number, page and position.
 - That a named puzzle's card and answer are the same as when it's dealt by chance. A script names all
   70 six-coin puzzles, and compares the pages.
+- Which set a deck is saved as, that it's whole, and that no card ends up beside another puzzle's
+  answer. Simulations overlap runs, and stop them with kills, power cuts and failing disks.
 
 `stet prove --thorough` checks the proofs, and `stet test --thorough --scripts` runs the tests.
 [slow/every_count.sh](slow/every_count.sh) replays more sheets and decks, for every number of coins.

@@ -3,6 +3,7 @@ import io
 import ./cards
 import ./deck { DeckSize, MoveRange, Request }
 import ./done { DoneList }
+import ./pages { Pair }
 import ./puzzles { Names, Puzzle, per_sheet }
 import ./shapes { CoinCount }
 import ./titles
@@ -36,12 +37,6 @@ NoPuzzles is Shown {
   fn text(self) -> LogLine { "no puzzles fit" }
 }
 
-type PageIsDoneFile { name: Text }
-
-PageIsDoneFile is Shown {
-  fn text(self) -> LogLine { "{@name} can't be saved, because it's the done file" }
-}
-
 fn run(options: Options) {
   folder: Path = options.out?.path() else "."
   if options.deck is none
@@ -68,7 +63,7 @@ fn make_sheet(options: Options, folder: Path) {
 
 fn make_deck(options: Options, folder: Path) {
   // A deck only adds files under names that are free, so it changes no page and no done file.
-  claim never uses files except [files.read, io.make_folders, io.save_new]
+  claim never uses files except [files.read, io.make_folders, io.save_new, io.sync]
 
   size = options.deck else per_sheet
   named = titles.read_all(options.titles.map(title => title.text()), options.coins, size)
@@ -88,27 +83,20 @@ fn make_deck(options: Options, folder: Path) {
   if chosen.is_empty() { fail NoPuzzles {} }
 
   name = "coins-{options.coins}-seed-{options.seed}-deck-{chosen.size}-moves-{request.moves}"
-  files = List.filled_by(chosen.size.ceil_div(per_sheet), i => {
-    page = (i + 1).zero_pad(2)
-    ("{name}-cards-{page}.svg", "{name}-answers-{page}.svg")
-  })
-
-  io.make_folders(folder)
-  if options.done is some(done_file) {
-    for file in files.flat_map(pair => [pair.0, pair.1]) {
-      if io.is_same_file(done_file.path(), "{folder}/{file}") { fail PageIsDoneFile { name: file } }
-    }
-  }
-
+  var drawn = List<Pair>()
   for i, page in chosen.chunks(per_sheet) {
-    ((cards_file, answers_file), first) = (files[i], i * per_sheet + 1)
-    io.save("{folder}/{cards_file}", cards.puzzle_sheet(page, options.seed, first))
-    io.save("{folder}/{answers_file}", cards.answer_sheet(page, options.seed, first))
+    first = i * per_sheet + 1
+    drawn.push(Pair {
+      cards: cards.puzzle_sheet(page, options.seed, first),
+      answers: cards.answer_sheet(page, options.seed, first),
+    })
   }
+
+  saved = pages.save(folder, name, drawn)
 
   print_list(chosen)
   if chosen.size < request.size { Console.print("Found only {chosen.size} of {request.size}") }
-  for (cards_file, answers_file) in files { Console.print("Saved {cards_file} and {answers_file}") }
+  for files in saved { Console.print("Saved {files.cards} and {files.answers}") }
 }
 
 fn read_done(path: Path, coins: CoinCount) -> Set<Names> {

@@ -28,6 +28,14 @@ test "saves four cards and their answers, and lists them" with scenarios {
   })
 }
 
+test "a sheet replaces files of the same name" with scenarios {
+  with_tool(() => {
+    write_file("coins-4-seed-1-cards.svg", "an older sheet")
+    expect run_command("4 1").stdout.ends_with(" and coins-4-seed-1-answers.svg\n")
+    expect scenarios.holds(read_file("coins-4-seed-1-cards.svg"), ">Puzzle 1<")
+  })
+}
+
 test "takes a negative seed" with scenarios {
   with_tool(() => {
     expect run_command("4 -7").exit_code == 0
@@ -81,7 +89,6 @@ test "saves a deck four cards to a page, with the list's numbers" with scenarios
       Saved {name}-cards-02.svg and {name}-answers-02.svg
 
       """
-    write_file("{name}-cards-02.svg", "an older page")
     expect run_command("4 1 --deck 7") == CommandResult { stdout }
     expect run_command("4 1 --deck 7 --out new/folder") == CommandResult { stdout }
     for (file, kind) in [("cards", "Puzzle"), ("answers", "Answer")] {
@@ -171,10 +178,19 @@ test "says so when no puzzles fit, and saves nothing" with scenarios {
 
 test "lists nothing if the last page can't be saved" with scenarios {
   with_tool(() => {
-    blocked = "coins-4-seed-1-deck-7-moves-3-8-answers-02.svg"
-    io.make_folders("./{blocked}")
+    last = "coins-4-seed-1-deck-7-moves-3-8-answers-02.svg"
+    expect run_command("4 1 --deck 7").exit_code == 0
+    remove_file(last)
+    scenarios.main_host().edit_disk(disk => disk.free_bytes = 0)
     ran = run_command("4 1 --deck 7")
-    expect ran.exit_code == 1 and ran.stdout == "" and ran.stderr.contains(blocked)
+    expect ran.exit_code == 1 and ran.stdout == "" and ran.stderr.contains(last)
+  })
+}
+
+test "a folder with a page's name moves the deck on" with scenarios {
+  with_tool(() => {
+    io.make_folders("coins-4-seed-1-deck-7-moves-3-8-answers-02.svg")
+    expect run_command("4 1 --deck 7").stdout.count("-set-2-") == 4
   })
 }
 
@@ -298,10 +314,9 @@ test "won't save a page over the done file" with scenarios {
   with_tool(() => {
     file = "coins-4-seed-1-deck-4-moves-3-8-answers-01.svg"
     write_file(file, "Our list")
-    before = io.list_names(".")
     ran = run_command("4 1 --done ./{file}")
-    expect ran.exit_code == 1 and ran.stdout == "" and ran.stderr.contains(file)
-    expect read_file(file) == "Our list" and io.list_names(".") == before
+    expect ran.exit_code == 0 and ran.stdout.ends_with("-set-2-answers-01.svg\n")
+    expect read_file(file) == "Our list"
   })
 }
 
@@ -523,6 +538,19 @@ test "any one file that differs, even a done file, moves the whole deck on" with
 const boot = "4 1 --deck 1 --with 'Boot to Line'"
 const diamond = "4 1 --deck 1 --with 'Diamond to Line'"
 
+test "decks are kept apart on a disk with no links, and no way to sync a folder" with scenarios {
+  with_tool(() => {
+    scenarios.main_host().edit_disk(disk => {
+      disk.supports_links = false
+      disk.supports_new_renames = false
+      disk.can_sync_folders = false
+    })
+
+    expect run_command(boot).exit_code == 0
+    expect run_command(diamond).stdout.count("-set-2-") == 2
+  })
+}
+
 test "two runs at once leave what they would have one after the other" with scenarios {
   with_tool(() => scenarios.check_concurrent(boot, diamond))
 }
@@ -549,9 +577,11 @@ table Rival | done: Str {
   third     | "1. Boot to Line\n2. Diamond to Line"
 }
 
-fn Rival.run(self, folder: Str = "decks") -> CommandResult {
-  run_command("4 1 --deck 5 --done {@name}.txt --out {folder}")
+fn Rival.command(self, folder: Str = "decks") -> Text {
+  "4 1 --deck 5 --done {@name}.txt --out {folder}"
 }
+
+fn Rival.run(self) -> CommandResult { run_command(@command()) }
 
 // Runs the scene with each rival's files as they are in a folder of its own, in `set_names` order.
 fn with_rivals(scene: fn([List<Text>])) {
@@ -559,7 +589,7 @@ fn with_rivals(scene: fn([List<Text>])) {
     io.make_folders("decks")
     scene(Rival.all.map(rival => {
       write_file("{rival.name}.txt", rival.done)
-      expect rival.run(rival.name).exit_code == 0
+      expect run_command(rival.command(rival.name)).exit_code == 0
       set_names(1).map(name => read_file("{rival.name}/{name}") else panic("no page"))
     }))
 
@@ -639,6 +669,11 @@ test "overlapping runs all succeed, with one whole set for each deck" with scena
     for i, ran in results { expect_whole(ran, pages[Int(rivals[i])]) }
     expect shared_folder().size == 3 * 4
   })
+}
+
+test "two decks with the same first page don't share a set, wherever they overlap" with scenarios {
+  set_time_limit(120s)
+  with_rivals(_ => scenarios.check_concurrent(Rival.first.command(), Rival.second.command()))
 }
 
 test "whatever stops a run, no set mixes two decks, and running it again fills it in"

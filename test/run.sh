@@ -34,3 +34,30 @@ test $# -eq 140
 "$PROGRAM" 6 1 --deck 70 --out named "$@" > named.txt
 diff chance.txt named.txt
 diff chance named
+
+# Seven decks that want the same names are made at once, and each gets a pair of its own.
+"$PROGRAM" 4 1 --deck 7 --out seven | sed -n 's/^[0-9]*\. \(.*\) in . moves$/\1/p' > titles.txt
+for try in $(seq 20); do
+  while read -r title; do
+    "$PROGRAM" 4 1 --deck 1 --with "$title" --out "race-$try" > "$title.txt" &
+  done < titles.txt
+  wait
+  test "$(ls -A "race-$try" | wc -l)" -eq 14
+  while read -r title; do
+    tail -n 1 "$title.txt" | {
+      read -r _ cards _ answers
+      grep -q ">$title<" "race-$try/$cards"
+      grep -q ">$title<" "race-$try/$answers"
+    }
+  done < titles.txt
+done
+
+# A pipe, and links that lead nowhere, in a circle or out of the folder, each move a deck on.
+name=coins-4-seed-1-deck-1-moves-3-8
+mkdir odd
+mkfifo "odd/$name-answers-01.svg"
+ln -s nowhere "odd/$name-set-2-answers-01.svg"
+ln -s "$name-set-3-answers-01.svg" "odd/$name-set-3-answers-01.svg"
+ln -s ../titles.txt "odd/$name-set-4-answers-01.svg"
+(cd odd && "$PROGRAM" 4 1 --deck 1) | grep -q "^Saved $name-set-5-cards-01.svg "
+test "$(ls -A odd | wc -l)" -eq 6
