@@ -696,3 +696,44 @@ test "whatever stops a run, no set mixes two decks, and running it again fills i
     expect shared_folder().size == 3 * 4
   })
 }
+
+const other_list = """
+  1. Ring to Line in 7 moves
+  Saved coins-6-seed-1-deck-1-moves-3-8-cards-01.svg and coins-6-seed-1-deck-1-moves-3-8-answers-01.svg
+  1. Propeller to Zigzag in 3 moves
+  2. Propeller to Line in 4 moves
+  Saved coins-4-seed-1-deck-2-moves-3-8-cards-01.svg and coins-4-seed-1-deck-2-moves-3-8-answers-01.svg
+
+  """
+
+test "two done files both count, and neither claims the other's lines" with scenarios {
+  with_tool(() => {
+    write_file(
+      "a.txt",
+      """
+        1. Diamond to Zigzag in 3 moves
+        2. Propeller to Hockey stick in 3 moves
+        3. Diamond to Line in 4 moves
+        """,
+    )
+    write_file("b.txt", other_list)
+    name = "coins-4-seed-1-deck-2-moves-3-8"
+    stdout = """
+      1. Boot to Line in 3 moves
+      2. Diamond to Hockey stick in 3 moves
+      Found only 2 of 3
+      Saved {name}-cards-01.svg and {name}-answers-01.svg
+
+      """
+    expect run_command("4 1 --deck 3 --done a.txt --done b.txt") == CommandResult { stdout }
+    expect run_command("4 1 --deck 3 --done b.txt --done a.txt") == CommandResult { stdout }
+  })
+}
+
+test "names whichever of the done files can't be read" with scenarios {
+  with_tool(() => {
+    write_file("b.txt", other_list)
+    expect_refusal("4 1 --done missing.txt --done b.txt", 1, `"missing.txt"`)
+    expect_refusal("4 1 --done b.txt --done missing.txt", 1, `"missing.txt"`)
+  })
+}
