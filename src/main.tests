@@ -737,3 +737,52 @@ test "names whichever of the done files can't be read" with scenarios {
     expect_refusal("4 1 --done b.txt --done missing.txt", 1, `"missing.txt"`)
   })
 }
+
+const four_coin_titles: List<Text> = [
+  "Boot to Line",
+  "Diamond to Hockey stick",
+  "Diamond to Zigzag",
+  "Propeller to Hockey stick",
+  "Propeller to Zigzag",
+  "Diamond to Line",
+  "Propeller to Line",
+]
+
+type TitleIndex = Int where 0 <= it < 7
+type DoneLine = listed(TitleIndex) | saved_four | saved_six
+type DoneFile = List<DoneLine> where it.size <= 6
+type DoneFiles = List<DoneFile> where it.size <= 4
+
+fn DoneLine.printed(self) -> Text {
+  match self {
+    :listed(index) => "1. {four_coin_titles[index]} in 3 moves"
+    :saved_four => "Saved coins-4-seed-1-cards.svg and coins-4-seed-1-answers.svg"
+    :saved_six => "Saved coins-6-seed-1-cards.svg and coins-6-seed-1-answers.svg"
+  }
+}
+
+fn lists_for_four(file: [DoneLine], index: TitleIndex) -> Bool {
+  any i, line in file {
+    line == :listed(index) and file[i..].first_where(next => next is not :listed(_)) != :saved_six
+  }
+}
+
+test "a full deck has just the puzzles that none of its done files lists" (files: DoneFiles)
+    with scenarios {
+  with_tool(() => {
+    var arguments = "4 1 --deck 7", left = List<Text>()
+    for i, file in files {
+      write_file("{i}.txt", file.map(line => line.printed()).join("\n"))
+      arguments += " --done {i}.txt"
+    }
+
+    for index in 0..7 {
+      if not files.any(file => lists_for_four(file, index)) { left.push(four_coin_titles[index]) }
+    }
+
+    ran = run_command(arguments)
+    expect ran.exit_code == if left.is_empty() { 1 } else { 0 }
+    listed = ran.stdout.lines().filter_map(line => line.cut_text(". ").1)
+    expect listed.map(line => copy line.cut_text(" in ").0) == left
+  })
+}
