@@ -1,9 +1,7 @@
 # Notes
 
 ## Open questions
-- **Should `--with` override `--done` or `--moves`?** The ticket doesn't say, and a lost card is likely to
-  be in the done file. Rule 8 keeps such a puzzle out of the deck, and rule 11 forbids a deck without
-  it. So the run exits with 1, gives the title and saves nothing. Leaving off that option gets the card.
+None.
 
 ## Rules that always hold
 1. A move slides one coin, and the rest stay where they are.
@@ -13,9 +11,9 @@
 5. Nobody can beat the printed move count, wherever the goal ends up and however it's turned. Turning
    doesn't include turning over, but the goal's mirror image can't be made in fewer moves either.
 6. Both shapes are recognizable, and surprisingly many moves apart.
-7. The same coin count, seed, options and done file make the same cards.
-8. A deck never has a puzzle twice, or one that's done or outside the range of moves. Two puzzles are
-   the same if they have the same start name and the same goal name.
+7. The same coin count, seed, options and done files make the same cards.
+8. A deck never has a puzzle twice, one that any of its done files lists, or one outside the range of
+   moves, even if it's named. Two puzzles are the same if they have the same start name and goal name.
 9. A deck is short only when no more puzzles fit, of all that a sheet of those coins could offer.
 10. No done file is ever changed.
 11. A deck that's saved has every puzzle that was named.
@@ -38,7 +36,7 @@
 - A deck is dealt one from each move count in turn, fewest moves first, passing over counts that have
   run out. Within a count it takes a puzzle whose shapes are least used so far: the times that its
   start has been a start, plus the times that its goal has been a goal. The seed picks among those.
-  Only this deck's puzzles count as uses, and not the done file's.
+  Only this deck's puzzles count as uses, and not the done files'.
 - Named puzzles are dealt before the rest, and count toward the deck's size. Each is a use of its start
   and its goal, but doesn't use up its move count's turn. Nothing marks it as named.
 - A title is two printed names joined by " to ". Capitals and blanks around the whole title don't
@@ -49,12 +47,12 @@
 - A deck's pages have four cards each, in the list's order and with its numbers. An answer has the same
   number, page and position as its card. On a short last page the cards keep their size.
 - A deck's file names give the number of puzzles that it really has, and the range that was asked for.
-- In the done file, a numbered line is a number, a full stop, a space and "START to GOAL". It may go on
+- In a done file, a numbered line is a number, a full stop, a space and "START to GOAL". It may go on
   with " in " and anything else, so its move count doesn't matter.
-- A numbered line belongs to the coin count of the next line that begins like "Saved coins-6-", or to
-  this run's if none follows. Other lines, unknown names, bytes that aren't UTF-8, blanks around a line
-  and Windows line endings are ignored.
-- The done file may be a pipe. It can't be a symbolic link that leads out of the working folder or the
+- A numbered line belongs to the coin count of the next line that begins like "Saved coins-6-" in the
+  same file, or to this run's if none follows. Other lines, unknown names, bytes that aren't UTF-8,
+  blanks around a line and Windows line endings are ignored.
+- A done file may be a pipe. It can't be a symbolic link that leads out of the working folder or the
   output folder, which the program's limits refuse to follow. Name the file itself.
 - The output folder is made if it's missing. A deck makes it only once it has puzzles to save.
 - A deck also passes over a set if one of its names is a folder, a link that can't be followed or a file
@@ -62,8 +60,9 @@
 - Only the first set with room counts. So once an earlier set's files are removed, repeating a later
   deck saves it again under those names.
 - The exit code is 2 for a wrong command line, which includes a title that isn't two shapes of this
-  coin count, and naming more puzzles than the deck's size. It's 1 if the done file can't be read, if a
+  coin count, and naming more puzzles than the deck's size. It's 1 if a done file can't be read, if a
   title is no puzzle that a sheet could offer, if no puzzles fit, or if a sheet or a page can't be saved.
+- Of several done files that can't be read, the message names the first.
 - A message about a title has it as it was typed. A failure prints nothing on standard output, and only
   a failed save can leave files behind: those that were saved before it. A run that's killed may also
   leave a hidden, unfinished file.

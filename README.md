@@ -30,7 +30,7 @@ over its move counts, and is listed with the easiest first.
 |-|-|-|
 | `--deck N` | how many puzzles, from 1 to 200 | 4 |
 | `--moves A-B` | only puzzles of A to B moves, from 3 to 8. `--moves 5` means 5-5 | 3-8 |
-| `--done FILE` | leave out the puzzles that this file lists | |
+| `--done FILE` | leave out the puzzles that this file lists. It may be given several times | |
 | `--with "START to GOAL"` | put this puzzle in the deck. It may be given several times | |
 
 `tmp/main 6 3 --moves 7-8` prints the list, whether it fell short, and a line for each page of four:
@@ -47,7 +47,7 @@ files is missing or already exactly the same. Otherwise they all get `-set-2` be
 makes no second copy, and fills in any pages that a stopped run left out. Several runs may share a
 folder at once.
 
-The done file is just what earlier runs printed, sheets or decks, for any numbers of coins. Keep the
+A done file is just what earlier runs printed, sheets or decks, for any numbers of coins. Keep the
 "Saved" lines, which say how many coins the puzzles above them have. This gives eight new puzzles each
 time, until they run out and it says "no puzzles fit":
 
@@ -61,7 +61,7 @@ without capitals. This makes just that card and its answer:
 
 Named puzzles count toward the deck's size, and the rest are dealt as usual. Not every two shapes make a
 puzzle: Raft to Ring takes too few moves to be surprising. If a title makes none, or its puzzle is in
-the done file or outside the range of moves, the run says so and saves nothing.
+a done file or outside the range of moves, the run says so and saves nothing.
 
 These are the puzzles that there are to choose from, and the time that a deck takes on four cores:
 
@@ -100,7 +100,7 @@ that has no edge. They cover every run that finishes, and don't show that a run 
   a few disks, such as some shared folders, it can miss a file that another program makes just then.
 
 The three rules for a deck's puzzles are proved of the step that chooses them (`choose` in
-[src/deck.stet](src/deck.stet)). Reading the options, the titles and the done file is only tested, and
+[src/deck.stet](src/deck.stet)). Reading the options, the titles and the done files is only tested, and
 so is printing the deck. A puzzle counts as done only if its line in the file was understood.
 
 The search doesn't find every puzzle, since it stops at a fixed limit. With eight coins or more, a deck
@@ -139,7 +139,7 @@ every move of round coins with no grid, and finds just the grid's.
 - That puzzles are surprising, that a sheet's differ from one another, that the number of coins out
   of place is right, and that a seed repeats them.
 - That a deck draws on just the puzzles that sheets can have, the order in which it's dealt and listed,
-  and that the same options, seed and done file repeat it. The script above also replays decks, and
+  and that the same options, seed and done files repeat it. The script above also replays decks, and
   checks that each answer has its card's number, page and position.
 - That a named puzzle's card and answer are the same as when it's dealt by chance. A script names all
   70 six-coin puzzles, and compares the pages.

@@ -16,7 +16,7 @@ data Options {
   deck: DeckSize?,    // make a deck of N puzzles, where the default is 4
   moves: MoveRange?,  // make a deck whose puzzles take A to B moves, from 3 to 8
   // make a deck without the puzzles in FILE, which holds what earlier runs printed
-  done: cli.File?,
+  done: List<cli.File>,
   // make a deck that has the puzzle "START to GOAL", such as "Ring to Line"
   titles: List<cli.AnyText>,
 }
@@ -41,7 +41,7 @@ fn run(options: Options) {
   folder: Path = options.out?.path() else "."
   if options.deck is none
       and options.moves is none
-      and options.done is none
+      and options.done.is_empty()
       and options.titles.is_empty() {
     make_sheet(options, folder)
   } else {
@@ -70,7 +70,7 @@ fn make_deck(options: Options, folder: Path) {
   request = Request {
     size,
     moves: options.moves else MoveRange {},
-    done: if options.done is some(file) { read_done(file.path(), options.coins) } else { Set() },
+    done: read_done(options.done, options.coins),
     named: Set.of(named.keys()),
   }
 
@@ -99,10 +99,16 @@ fn make_deck(options: Options, folder: Path) {
   for files in saved { Console.print("Saved {files.cards} and {files.answers}") }
 }
 
-fn read_done(path: Path, coins: CoinCount) -> Set<Names> {
-  var list = DoneList(coins)
-  io.reader(path).each_line(line => list.add_line(line))
-  list.names()
+fn read_done(files: [cli.File], coins: CoinCount) -> Set<Names> {
+  var names = Set<Names>()
+  for file in files {
+    // Each file has its own, so a "Saved" line can't claim another's lines.
+    var list = DoneList(coins)
+    io.reader(file.path()).each_line(line => list.add_line(line))
+    names.add_all(list.names())
+  }
+
+  names
 }
 
 fn print_list(all: [Puzzle]) {

@@ -25,6 +25,10 @@ cat first.txt deck.txt > done.txt
 grep -qx 'Found only 36 of 200' rest.txt
 test "$(cat done.txt rest.txt | sed -n 's/^[0-9]*\. //p' | sort -u | wc -l)" -eq 70
 
+# Those two lists count just the same when they're given apart.
+(cd again && cat ../first.txt | "$PROGRAM" 6 1 --deck 200 --done ../deck.txt --done /dev/stdin) > apart.txt
+diff rest.txt apart.txt
+
 # Naming all 70, last first, makes the same list and pages as dealing them by chance.
 "$PROGRAM" 6 1 --deck 70 --out chance > chance.txt
 sed -n 's/^[0-9]*\. \(.*\) in . moves$/\1/p' chance.txt > titles.txt
