@@ -786,3 +786,48 @@ test "a full deck has just the puzzles that none of its done files lists" (files
     expect listed.map(line => copy line.cut_text(" in ").0) == left
   })
 }
+
+test "a list in UTF-16 is refused" with scenarios {
+  with_tool(() => {
+    name = "coins-4-seed-1-deck-1-moves-3-8"
+    list = "1. Boot to Line in 3 moves\r\nSaved {name}-cards-01.svg and {name}-answers-01.svg\r\n"
+    write_file("wide.txt", list.bytes.flat_map(byte => [byte, 0]))
+    expect_refusal("4 1 --done wide.txt", 1, "wide.txt has a zero byte, so save it as UTF-8\n")
+  })
+}
+
+test "a list is read after a lost newline, and whatever its capitals" with scenarios {
+  with_tool(() => {
+    write_file(
+      "done.txt",
+      """
+        1. Propeller to Line in 7 moves
+        Saved coins-7-seed-1-deck-1-moves-3-8-cards-01.svg and coins-7-seed-1-deck-1-moves-3-8-answers-01.svg1. Diamond to Zigzag in 3 moves
+        2. Diamond to Line in 4 moves
+        Saved coins-4-seed-1-deck-2-moves-3-8-cards-01.svg and coins-4-seed-1-deck-2-moves-3-8-answers-01.svg
+        1. boot to line
+        2. PROPELLER TO HOCKEY STICK IN 3 MOVES
+
+        """,
+    )
+    name = "coins-4-seed-1-deck-3-moves-3-8"
+    stdout = """
+      1. Diamond to Hockey stick in 3 moves
+      2. Propeller to Zigzag in 3 moves
+      3. Propeller to Line in 4 moves
+      Found only 3 of 7
+      Saved {name}-cards-01.svg and {name}-answers-01.svg
+
+      """
+    expect run_command("4 1 --deck 7 --done done.txt") == CommandResult { stdout }
+  })
+}
+
+test "lists are read that were each saved with a byte order mark, and then joined" with scenarios {
+  with_tool(() => {
+    write_file("done.txt", "\u{feff}1. Boot to Line\r\n\u{feff}1. Diamond to Line\r\n")
+    for title in ["Boot to Line", "Diamond to Line"] {
+      expect_refusal("4 1 --done done.txt --with '{title}'", 1, "\"{title}\" is in the done file")
+    }
+  })
+}
