@@ -61,3 +61,52 @@ test "every pair of shapes is read back as itself" {
     }
   }
 }
+
+// What a run printed, and what an editor or a typist may since have done to it.
+data Run { has_six: Bool, puzzles: List<Listed>, pages: Pages, ending: Ending, is_marked: Bool }
+data Listed { start: Shared, goal: Shared, capitals: u32 }
+type Pages = Int where 1 <= it <= 3
+
+// Five coins and six both have shapes with these names.
+table Shared | shape: Str {
+  line       | "Line"
+  arrow      | "Arrow"
+  slingshot  | "Slingshot"
+  stairs     | "Stairs"
+}
+
+table Ending | bytes: Str {
+  unix       | "\n"
+  windows    | "\r\n"
+  half_lost  | "\r"
+  lost       | ""
+}
+
+fn Run.printed(self) -> List<u8> {
+  var file = List<u8>()
+  if @is_marked { file.extend("\u{feff}") }
+  for i, puzzle in @puzzles {
+    for at, byte in "{i + 1}. {puzzle.start.shape} to {puzzle.goal.shape} in 4 moves\n".bytes {
+      is_flipped = byte.is_letter() and (puzzle.capitals >> u32(at % 32)) % 2 == 1
+      file.push(if is_flipped { byte ^ 0x20 } else { byte })
+    }
+  }
+
+  name = "coins-{if @has_six { 6 } else { 5 }}-seed-1"
+  for page in 1..=@pages {
+    file.extend("Saved {name}-cards-0{page}.svg and {name}-answers-0{page}.svg{@ending.bytes}")
+  }
+
+  file
+}
+
+test "each run's puzzles are read back, whatever their capitals and however the runs are joined" (
+  runs: List<Run>,
+) {
+  file = runs.flat_map(run => run.printed())
+  for has_six in [false, true] {
+    listed = runs.filter(run => run.has_six == has_six).flat_map(run => run.puzzles)
+    expected = Set.of(listed.map(puzzle => "{puzzle.start.shape}/{puzzle.goal.shape}"))
+    expect done_in(file, if has_six { 6 } else { 5 }) == expected.keys().sorted()
+  }
+}

@@ -831,3 +831,19 @@ test "lists are read that were each saved with a byte order mark, and then joine
     }
   })
 }
+
+test "a done file is refused just when it has a zero byte, wherever that is" (
+  before: List<u8>,
+  after: List<u8>,
+) with scenarios {
+  with_tool(() => {
+    write_file("good.txt", other_list)
+    start = concat([other_list.repeat(each(0, 300)), before])  // Some take several reads.
+    write_file("odd.txt", concat([start, "\0", after]))
+    arguments = "4 1 --done good.txt --done odd.txt"
+    expect_refusal(arguments, 1, "odd.txt has a zero byte, so save it as UTF-8\n")
+
+    write_file("odd.txt", concat([start, after]).filter(byte => byte != 0))
+    expect run_command(arguments).exit_code == 0
+  })
+}
