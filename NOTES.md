@@ -1,7 +1,9 @@
 # Notes
 
 ## Open questions
-None.
+- **Should a numbered line that has lost its newline be split too?** The ticket splits only a "Saved"
+  line, which is how all that a run prints ends. If a list that was typed by hand ends in a numbered
+  line with no newline, the first puzzle that's appended to it is missed, and can be dealt again.
 
 ## Rules that always hold
 1. A move slides one coin, and the rest stay where they are.
@@ -51,7 +53,9 @@ None.
   with " in " and anything else, so its move count doesn't matter.
 - A numbered line belongs to the coin count of the next line that begins like "Saved coins-6-" in the
   same file, or to this run's if none follows. Other lines, unknown names, bytes that aren't UTF-8,
-  blanks around a line and Windows line endings are ignored.
+  blanks around a line, a byte order mark before it and Windows line endings are ignored.
+- Whatever follows the second ".svg" of a "Saved" line counts as the next line. Capitals matter in a
+  "Saved" line, though not in a numbered one.
 - A done file may be a pipe. It can't be a symbolic link that leads out of the working folder or the
   output folder, which the program's limits refuse to follow. Name the file itself.
 - The output folder is made if it's missing. A deck makes it only once it has puzzles to save.
@@ -60,8 +64,9 @@ None.
 - Only the first set with room counts. So once an earlier set's files are removed, repeating a later
   deck saves it again under those names.
 - The exit code is 2 for a wrong command line, which includes a title that isn't two shapes of this
-  coin count, and naming more puzzles than the deck's size. It's 1 if a done file can't be read, if a
-  title is no puzzle that a sheet could offer, if no puzzles fit, or if a sheet or a page can't be saved.
+  coin count, and naming more puzzles than the deck's size. It's 1 if a done file can't be read or has a
+  zero byte, if a title is no puzzle that a sheet could offer, if no puzzles fit, or if a sheet or a page
+  can't be saved.
 - Of several done files that can't be read, the message names the first.
 - A message about a title has it as it was typed. A failure prints nothing on standard output, and only
   a failed save can leave files behind: those that were saved before it. A run that's killed may also

@@ -54,6 +54,9 @@ time, until they run out and it says "no puzzles fit":
     touch done.txt
     tmp/main 6 1 --deck 8 --done done.txt | tee -a done.txt
 
+You can also type lines such as `1. ring to line`, with or without capitals. Save a done file as UTF-8.
+One with a zero byte is refused, as a list in UTF-16 is, which Windows PowerShell's `>` writes.
+
 To replace a lost card, or make a favorite for a friend, ask for it by its printed title, with or
 without capitals. This makes just that card and its answer:
 

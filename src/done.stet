@@ -15,16 +15,23 @@ pub fn DoneList.new(coins: CoinCount) -> DoneList {
 }
 
 pub fn DoneList.add_line(edit self, line: [u8]) {
-  if listed_names(line.trim(), @gallery) is some(names) {
-    @waiting.add(names)
-  } else if saved_coins(line.trim()) is some(coins) {
+  var rest = trimmed(line)
+  while saved_coins(rest) is some(coins) {
     if coins == @coins { @done.add_all(@waiting) }
     @waiting.clear()
+
+    // If its newline was lost, the next line follows its file names.
+    rest = trimmed(after_file_names(rest) else return)
   }
+
+  if listed_names(rest, @gallery) is some(names) { @waiting.add(names) }
 }
 
 // The lines that no "Saved" line follows belong to this run's coin count.
 pub fn DoneList.names(self) -> Set<Names> { @done.union(@waiting) }
+
+// Drops the blanks around a line, and any byte order mark from when it began a file.
+fn trimmed(line: [u8]) -> [u8] { (line.trim().strip_prefix("\u{feff}") else line).trim() }
 
 // Reads a line such as "2. Boot to Line in 3 moves". Only its names matter.
 fn listed_names(line: [u8], gallery: [Shape]) -> Names? {
@@ -32,15 +39,27 @@ fn listed_names(line: [u8], gallery: [Shape]) -> Names? {
   if number.is_empty() or not number.all(byte => byte.is_digit()) { return none }
 
   for start in gallery {
-    rest = title.strip_prefix("{start.name} to ") else continue
+    after_start = after(start.name, title) else continue
+    rest = after(" to ", after_start) else continue
     for goal in gallery {
-      if rest.strip_prefix(goal.name) is some(end) and (end.is_empty() or end.starts_with(" in ")) {
+      if after(goal.name, rest) is some(end)
+          and (end.is_empty() or after(" in ", end) is not none) {
         return Names { start: start.name, goal: goal.name }
       }
     }
   }
 
   none
+}
+
+// What follows `words`, if the text begins with them in any capitals.
+fn after(words: Str, text: [u8]) -> [u8]? {
+  if text.starts_with_no_case_ascii(words) { text[words.size..] } else { none }
+}
+
+fn after_file_names(saved_line: [u8]) -> [u8]? {
+  after_cards = try saved_line.cut_bytes(".svg").1
+  after_cards.cut_bytes(".svg").1
 }
 
 // Reads the coin count from a line such as "Saved coins-6-seed-1-cards.svg and …".

@@ -47,6 +47,11 @@ test "other lines and unknown names are ignored" {
   expect done_in("1. Raft to Canoe in 4 moves\n{line}\n", 6) == ["Raft/Canoe"]
 }
 
+test "a list may follow half of a Windows line ending and a byte order mark" {
+  file = "Saved coins-5-seed-1-cards.svg and coins-5-seed-1-answers.svg\r\u{feff}1. Raft to Canoe"
+  expect done_in(file, 6) == ["Raft/Canoe"]
+}
+
 test "any bytes at all may come before a list" (junk: List<u8>) {
   file = concat([junk, "\n Saved coins-7-seed-1-cards.svg\r\n1. Raft to Canoe in 4 moves"])
   expect done_in(file, 6).has("Raft/Canoe")

@@ -1,5 +1,7 @@
 import cli
 import io
+import streams
+import system
 import ./cards
 import ./deck { DeckSize, MoveRange, Request }
 import ./done { DoneList }
@@ -37,6 +39,12 @@ NoPuzzles is Shown {
   fn text(self) -> LogLine { "no puzzles fit" }
 }
 
+type HasZeroByte { file: Text }
+
+HasZeroByte is Shown {
+  fn text(self) -> LogLine { "{@file} has a zero byte, so save it as UTF-8" }
+}
+
 fn run(options: Options) {
   folder: Path = options.out?.path() else "."
   if options.deck is none
@@ -70,7 +78,7 @@ fn make_deck(options: Options, folder: Path) {
   request = Request {
     size,
     moves: options.moves else MoveRange {},
-    done: read_done(options.done, options.coins),
+    done: read_all_done(options.done, options.coins),
     named: Set.of(named.keys()),
   }
 
@@ -99,16 +107,25 @@ fn make_deck(options: Options, folder: Path) {
   for files in saved { Console.print("Saved {files.cards} and {files.answers}") }
 }
 
-fn read_done(files: [cli.File], coins: CoinCount) -> Set<Names> {
+fn read_all_done(files: [cli.File], coins: CoinCount) -> Set<Names> {
   var names = Set<Names>()
-  for file in files {
-    // Each file has its own, so a "Saved" line can't claim another's lines.
-    var list = DoneList(coins)
-    io.reader(file.path()).each_line(line => list.add_line(line))
-    names.add_all(list.names())
-  }
-
+  for file in files { names.add_all(read_done(file.path(), coins)) }
   names
+}
+
+fn read_done(path: Path, coins: CoinCount) -> Set<Names> {
+  var file = io.reader(path), lines = streams.LineReader.new(system.no_limit)
+  var list = DoneList(coins)
+  while lines.next(() => next_text(edit file)) { list.add_line(lines.line()) }
+  list.names()
+}
+
+// Zero bytes are looked for as they're read, since a file of them may have no end to its first
+// line.
+fn next_text(edit file: io.Reader) -> List<u8>? {
+  chunk = try file.next()
+  if chunk.has(0) { fail HasZeroByte { file: file.name } }
+  chunk
 }
 
 fn print_list(all: [Puzzle]) {

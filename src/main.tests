@@ -792,7 +792,7 @@ test "a list in UTF-16 is refused" with scenarios {
     name = "coins-4-seed-1-deck-1-moves-3-8"
     list = "1. Boot to Line in 3 moves\r\nSaved {name}-cards-01.svg and {name}-answers-01.svg\r\n"
     write_file("wide.txt", list.bytes.flat_map(byte => [byte, 0]))
-    expect_refusal("4 1 --done wide.txt", 1, "wide.txt has a zero byte, so save it as UTF-8\n")
+    expect_refusal("4 1 --done wide.txt", 1, "\"wide.txt\" has a zero byte, so save it as UTF-8\n")
   })
 }
 
@@ -841,7 +841,7 @@ test "a done file is refused just when it has a zero byte, wherever that is" (
     start = concat([other_list.repeat(each(0, 300)), before])  // Some take several reads.
     write_file("odd.txt", concat([start, "\0", after]))
     arguments = "4 1 --done good.txt --done odd.txt"
-    expect_refusal(arguments, 1, "odd.txt has a zero byte, so save it as UTF-8\n")
+    expect_refusal(arguments, 1, "\"odd.txt\" has a zero byte, so save it as UTF-8\n")
 
     write_file("odd.txt", concat([start, after]).filter(byte => byte != 0))
     expect run_command(arguments).exit_code == 0

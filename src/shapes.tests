@@ -5,7 +5,7 @@ expect all[1] == Shape { name: "Boot", coins: [Cell(2, 0), Cell(0, 1), Cell(1, 1
 test "no two shapes of one size share a name or a pattern" {
   shapes = with_coins(each(4..=10))
   expect shapes.size >= 7
-  expect Set.of(shapes.map(shape => shape.name)).size == shapes.size
+  expect Set.of(shapes.map(shape => shape.name.lower_ascii())).size == shapes.size
   expect Set.of(shapes.map(shape => Pattern.of(shape.coins))).size == shapes.size
 }
 

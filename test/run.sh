@@ -29,6 +29,14 @@ test "$(cat done.txt rest.txt | sed -n 's/^[0-9]*\. //p' | sort -u | wc -l)" -eq
 (cd again && cat ../first.txt | "$PROGRAM" 6 1 --deck 200 --done ../deck.txt --done /dev/stdin) > apart.txt
 diff rest.txt apart.txt
 
+# A done file of endless zero bytes is refused at once.
+status=0
+"$PROGRAM" 4 1 --done /dev/zero --out refused > refused.txt 2> why.txt || status=$?
+test $status -eq 1
+test ! -s refused.txt
+test ! -e refused
+grep -q '/dev/zero.*UTF-8' why.txt
+
 # Naming all 70, last first, makes the same list and pages as dealing them by chance.
 "$PROGRAM" 6 1 --deck 70 --out chance > chance.txt
 sed -n 's/^[0-9]*\. \(.*\) in . moves$/\1/p' chance.txt > titles.txt
