@@ -115,3 +115,13 @@ test "each run's puzzles are read back, whatever their capitals and however the 
     expect done_in(file, if has_six { 6 } else { 5 }) == expected.keys().sorted()
   }
 }
+
+fn gallery_of(names: [Text]) -> List<Shape> { names.map(name => Shape { name, coins: [] }) }
+
+test "a goal whose name begins with another's is read whole" {
+  gallery = gallery_of(["Line", "Bowl", "Line in sand"])
+  for goal in gallery {
+    expect listed_names("1. Bowl to {goal.name} in 3 moves", gallery)
+      == Names { start: "Bowl", goal: goal.name }
+  }
+}
