@@ -125,3 +125,28 @@ test "a goal whose name begins with another's is read whole" {
       == Names { start: "Bowl", goal: goal.name }
   }
 }
+
+// With so few words, names often begin with one another, and have a title's own words in them.
+table Word | spelling: Str {
+  line     | "Line"
+  sand     | "sand"
+  inside   | "in"
+  toward   | "to"
+}
+
+type Name = List<Word> where 1 <= it.size <= 4
+type Gallery = List<Name> where it.size <= 8
+
+// Of two puzzles that have the very same title, only one can be read back.
+test "whatever the shapes are called, a title is read back as itself" (names: Gallery) {
+  gallery = gallery_of(names.map(name => name.map(word => word.spelling).join(" ")))
+  for start in gallery {
+    for goal in gallery {
+      title = "{start.name} to {goal.name}"
+      for line in ["1. {title}", "1. {title} in 3 moves"] {
+        found = listed_names(line, gallery) else panic("it wasn't read")
+        expect "{found.start} to {found.goal}" == title and found.start.size >= start.name.size
+      }
+    }
+  }
+}
