@@ -50,7 +50,8 @@
   number, page and position as its card. On a short last page the cards keep their size.
 - A deck's file names give the number of puzzles that it really has, and the range that was asked for.
 - In a done file, a numbered line is a number, a full stop, a space and "START to GOAL". It may go on
-  with " in " and anything else, so its move count doesn't matter.
+  with " in " and anything else, so its move count doesn't matter. Where two titles fit a line, it lists
+  the longer. If they're the same title, it lists the puzzle whose start has the longer name.
 - A numbered line belongs to the coin count of the next line that begins like "Saved coins-6-" in the
   same file, or to this run's if none follows. Other lines, unknown names, bytes that aren't UTF-8,
   blanks around a line, a byte order mark before it and Windows line endings are ignored.

@@ -38,18 +38,20 @@ fn listed_names(line: [u8], gallery: [Shape]) -> Names? {
   (number, some(title)) = line.cut_bytes(". ") else return none
   if number.is_empty() or not number.all(byte => byte.is_digit()) { return none }
 
+  var fitting = List<Names>()
   for start in gallery {
     after_start = after(start.name, title) else continue
     rest = after(" to ", after_start) else continue
     for goal in gallery {
       if after(goal.name, rest) is some(end)
           and (end.is_empty() or after(" in ", end) is not none) {
-        return Names { start: start.name, goal: goal.name }
+        fitting.push(Names { start: start.name, goal: goal.name })
       }
     }
   }
 
-  none
+  // "Bowl to Line in sand" also fits a goal that's called "Line".
+  fitting.max_by(names => (names.start.size + names.goal.size, names.start.size))
 }
 
 // What follows `words`, if the text begins with them in any capitals.
