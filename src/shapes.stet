@@ -12,7 +12,11 @@ pub data Shape { name: Text, coins: List<Cell> }
   }
 
 const gallery: Str = embed "shapes.txt"
-const all: List<Shape> = gallery.split_text("\n\n").list().flat_map(shelf => read_shelf(shelf))
+const all: List<Shape> = read_gallery(gallery)
+
+fn read_gallery(text: Str) -> List<Shape> {
+  text.split_text("\n\n").list().flat_map(shelf => read_shelf(shelf))
+}
 
 fn read_shelf(shelf: Str) -> List<Shape> {
   lines = shelf.lines().map(line => line.split('|').list())

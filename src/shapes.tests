@@ -19,3 +19,5 @@ test "each shape is in one piece, and has a size that can be asked for" {
     expect joined == shape.coins and 4 <= joined.size <= 10
   }
 }
+
+test "a blank line after the last drawing is ignored" { expect read_gallery("{gallery}\n") == all }
