@@ -21,3 +21,26 @@ test "each shape is in one piece, and has a size that can be asked for" {
 }
 
 test "a blank line after the last drawing is ignored" { expect read_gallery("{gallery}\n") == all }
+
+table Blank | line: Str {
+  empty     | "\n"
+  spaces    | "  \n"
+  tab       | "\t\n"
+  windows   | "\r\n"
+}
+
+type Blanks = List<Blank> where it.size > 0
+
+test "any blank lines may come before, between and after the drawings" (
+  before: List<Blank>,
+  between: Blanks,
+  after: List<Blank>,
+) {
+  [top, middle, bottom] = [before, between, after].map(gap => gap.map(blank => blank.line).join(""))
+    else panic("there are three")
+  expect read_gallery("{top}Dot | Pair\no   | o o\n{middle}Slope\no\n o\n{bottom}") == [
+    Shape { name: "Dot", coins: [Cell(0, 0)] },
+    Shape { name: "Pair", coins: [Cell(0, 0), Cell(1, 0)] },
+    Shape { name: "Slope", coins: [Cell(0, 0), Cell(0, 1)] },
+  ]
+}
