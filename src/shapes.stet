@@ -15,11 +15,13 @@ const gallery: Str = embed "shapes.txt"
 const all: List<Shape> = read_gallery(gallery)
 
 fn read_gallery(text: Str) -> List<Shape> {
-  text.split_text("\n\n").list().flat_map(shelf => read_shelf(shelf))
+  lines = text.lines()
+  shelves = lines.split_where(line => line.is_blank()).filter(shelf => not shelf.is_empty())
+  shelves.flat_map(shelf => read_shelf(shelf))
 }
 
-fn read_shelf(shelf: Str) -> List<Shape> {
-  lines = shelf.lines().map(line => line.split('|').list())
+fn read_shelf(shelf: [Str]) -> List<Shape> {
+  lines = shelf.map(line => line.split('|').list())
   List.filled_by(lines[0].size, column => Shape {
     name: lines[0][column].trim(),
     coins: grid.from_picture(lines[1..].map(line => line[column])),

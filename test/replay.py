@@ -75,7 +75,7 @@ def cornered(cells):
 def gallery():
     """The drawings in shapes.txt, by name and number of coins."""
     shapes = {}
-    for shelf in (Path(__file__).parent / "../src/shapes.txt").read_text().split("\n\n"):
+    for shelf in re.split(r"\n\s*\n", (Path(__file__).parent / "../src/shapes.txt").read_text().strip()):
         for name, *rows in zip(*(line.split("|") for line in shelf.splitlines())):
             coins = [
                 complex(mark.start() / 2, r * SIXTH_TURN.imag)
