@@ -19,7 +19,7 @@ and the fewest moves. Its answer has a picture for each move, with the path of t
 `tmp/main 7 3 --out puzzles` saves them in another folder. Five or six coins are a good start. Ten
 usually take 10 to 20 seconds to make on four cores, and about 140 MB.
 
-The shapes are drawn in [src/shapes.txt](src/shapes.txt), where you can add your own.
+The shapes are drawn in [src/shapes.txt](src/shapes.txt), where you can [add your own](#your-own-shapes).
 
 ## Decks
 
@@ -80,6 +80,27 @@ These are the puzzles that there are to choose from, and the time that a deck ta
 
 A small deck takes as long as a large one, even if all its puzzles are named, but a range that ends at
 3 or 4 moves is much quicker. Ten coins take about 130 MB, as much as a sheet.
+
+## Your own shapes
+
+Add a drawing to [src/shapes.txt](src/shapes.txt), with a blank line before it, and run `stet build`
+again. Its first line is its name, and each "o" below that is a coin:
+
+    Snail     | Sleigh
+     o o      | o
+    o o o o o |  o       o
+              |   o o o o
+
+- Use only "o" and spaces. Neighbors in a row are two columns apart, and each row is set off from the
+  next by one column. Otherwise the build stops with "a picture is off the grid".
+- A drawing may stand alone. If several stand side by side, every line needs a "|" between each two,
+  even where one has no coins. Extra blank lines before and after the drawings are ignored.
+- A shape has 4 to 10 coins, all in one piece. Among those with as many coins, it needs a name of its
+  own, and mustn't be another one turned or mirrored. `stet test src/shapes.tests` checks these.
+- In a title or a done file, capitals are ignored only for A to Z. So "Éclair" can be typed as "ÉCLAIR",
+  but not as "éclair".
+
+New shapes change which puzzles a seed makes, so the tests that expect particular lists may then fail.
 
 ## How sure is it?
 
