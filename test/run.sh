@@ -73,3 +73,13 @@ ln -s "$name-set-3-answers-01.svg" "odd/$name-set-3-answers-01.svg"
 ln -s ../titles.txt "odd/$name-set-4-answers-01.svg"
 (cd odd && "$PROGRAM" 4 1 --deck 1) | grep -q "^Saved $name-set-5-cards-01.svg "
 test "$(ls -A odd | wc -l)" -eq 6
+
+# README.md's recipe, run until no puzzles fit, leaves all 70 on pages.
+mkdir recipe
+cd recipe
+touch done.txt
+for try in $(seq 10); do "$PROGRAM" 6 1 --deck 8 --done done.txt 2> why.txt | tee -a done.txt > /dev/null; done
+grep -q 'no puzzles fit' why.txt
+for kind in cards answers; do
+  test "$(sed -n 's/.*serif.>\(.* to .*\)<.text>$/\1/p' ./*-$kind-*.svg | sort -u | wc -l)" -eq 70
+done
