@@ -124,7 +124,7 @@ fn read_done(path: Path, coins: CoinCount) -> Set<Names> {
 // line.
 fn next_text(edit file: io.Reader) -> List<u8>? {
   chunk = try file.next()
-  if chunk.has(0) { fail HasZeroByte { file: file.name } }
+  if chunk.find(0) is not none { fail HasZeroByte { file: file.name } }
   chunk
 }
 
