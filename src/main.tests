@@ -538,6 +538,16 @@ test "any one file that differs, even a done file, moves the whole deck on" with
 const boot = "4 1 --deck 1 --with 'Boot to Line'"
 const diamond = "4 1 --deck 1 --with 'Diamond to Line'"
 
+test "a page that was retouched but kept its size is a different file" with scenarios {
+  with_tool(() => {
+    file = "coins-4-seed-1-deck-1-moves-3-8-answers-01.svg"
+    expect run_command(boot).exit_code == 0
+    retouched = (read_file(file) else panic("no page")).replace("white", "ivory")
+    write_file(file, retouched)
+    expect run_command(boot).stdout.count("-set-2-") == 2 and read_file(file) == retouched
+  })
+}
+
 test "decks are kept apart on a disk with no links, and no way to sync a folder" with scenarios {
   with_tool(() => {
     scenarios.main_host().edit_disk(disk => {
