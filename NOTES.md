@@ -1,10 +1,5 @@
 # Notes
 
-## Open questions
-- **Should a numbered line that has lost its newline be split too?** The ticket splits only a "Saved"
-  line, which is how all that a run prints ends. If a list that was typed by hand ends in a numbered
-  line with no newline, the first puzzle that's appended to it is missed, and can be dealt again.
-
 ## Rules that always hold
 1. A move slides one coin, and the rest stay where they are.
 2. Every moved coin ends up touching at least two others.
@@ -55,8 +50,8 @@
 - A numbered line belongs to the coin count of the next line that begins like "Saved coins-6-" in the
   same file, or to this run's if none follows. Other lines, unknown names, bytes that aren't UTF-8,
   blanks around a line, a byte order mark before it and Windows line endings are ignored.
-- Whatever follows the second ".svg" of a "Saved" line counts as the next line. Capitals matter in a
-  "Saved" line, though not in a numbered one.
+- Whatever follows the second ".svg" of a "Saved" line counts as the next line, but a numbered line is
+  never split. Capitals matter in a "Saved" line, though not in a numbered one.
 - A done file may be a pipe. It can't be a symbolic link that leads out of the working folder or the
   output folder, which the program's limits refuse to follow. Name the file itself.
 - The output folder is made if it's missing. A deck makes it only once it has puzzles to save.

@@ -57,6 +57,12 @@ time, until they run out and it says "no puzzles fit":
 You can also type lines such as `1. ring to line`, with or without capitals. Save a done file as UTF-8.
 One with a zero byte is refused, as a list in UTF-16 is, which Windows PowerShell's `>` writes.
 
+A list that you type by hand must end with a newline before a run is appended to it. Otherwise the
+appended run's first puzzle is missed, and so is your last one if its line ends at its goal's name.
+
+Neither a done file nor the `--out` folder can be a link that leads out of the working folder. Name
+the file or the folder itself.
+
 To replace a lost card, or make a favorite for a friend, ask for it by its printed title, with or
 without capitals. This makes just that card and its answer:
 
