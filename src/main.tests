@@ -2,6 +2,7 @@
 import sim
 import tasks
 import server/scenarios { CommandResult, read_file, remove_file, run_command, write_file }
+import ./end_to_end/helpers { expect_refusal, listed_titles, refusal }
 
 fn with_tool(scene: fn()) {
   scenarios.run(main, autostart: false, files: [("taken", "a file")], scene)
@@ -46,16 +47,14 @@ test "takes a negative seed" with scenarios {
 test "refuses a wrong count or seed" with scenarios {
   with_tool(() => {
     for arguments in ["", "6", "3 1", "11 1", "six 1", "6 1.5", "6 9223372036854775808"] {
-      ran = run_command(arguments)
-      expect ran.exit_code == 2 and ran.stdout == "" and ran.stderr != ""
+      _ = refusal(arguments, 2)
     }
   })
 }
 
 test "says so when it can't save" with scenarios {
   with_tool(() => {
-    expect run_command("4 1 --out taken")
-      == CommandResult { exit_code: 1, stderr: "coins: \"taken\": it isn't a folder\n" }
+    expect refusal("4 1 --out taken", 1) == "coins: \"taken\": it isn't a folder\n"
     expect read_file("taken") == "a file"
   })
 }
@@ -147,7 +146,6 @@ test "an option makes a deck even if it has its default value" with scenarios {
 
 test "refuses a wrong size or range, and saves nothing" with scenarios {
   with_tool(() => {
-    before = io.list_names(".")
     for options in [
       "--deck 0",
       "--deck 201",
@@ -159,20 +157,14 @@ test "refuses a wrong size or range, and saves nothing" with scenarios {
       "--moves 9",
       "--moves 5-",
     ] {
-      ran = run_command("6 1 {options}")
-      expect ran.exit_code == 2 and ran.stdout == "" and ran.stderr != ""
+      _ = refusal("6 1 {options}", 2)
     }
-
-    expect io.list_names(".") == before
   })
 }
 
 test "says so when no puzzles fit, and saves nothing" with scenarios {
   with_tool(() => {
-    before = io.list_names(".")
-    expect run_command("4 1 --moves 5-8 --out new")
-      == CommandResult { exit_code: 1, stderr: "coins: no puzzles fit\n" }
-    expect io.list_names(".") == before
+    expect refusal("4 1 --moves 5-8 --out new", 1) == "coins: no puzzles fit\n"
   })
 }
 
@@ -182,8 +174,7 @@ test "lists nothing if the last page can't be saved" with scenarios {
     expect run_command("4 1 --deck 7").exit_code == 0
     remove_file(last)
     scenarios.main_host().edit_disk(disk => disk.free_bytes = 0)
-    ran = run_command("4 1 --deck 7")
-    expect ran.exit_code == 1 and ran.stdout == "" and ran.stderr.contains(last)
+    expect refusal("4 1 --deck 7", 1).contains(last)
   })
 }
 
@@ -288,25 +279,20 @@ test "appending each run to the done file gives every puzzle once, and then none
       printed += ran.stdout
     }
 
-    listed = printed.lines().filter_map(line => line.cut_text(". ").1)
+    listed = listed_titles(printed)
     expect listed.size == 7 and Set.of(listed).size == 7
 
     write_file("done.txt", printed)
-    expect run_command("4 1 --done done.txt")
-      == CommandResult { exit_code: 1, stderr: "coins: no puzzles fit\n" }
+    expect refusal("4 1 --done done.txt", 1) == "coins: no puzzles fit\n"
   })
 }
 
 test "names a done file that can't be read, and saves nothing" with scenarios {
   with_tool(() => {
     io.make_folders("folder")
-    before = io.list_names(".")
     for file in ["missing.txt", "folder"] {
-      ran = run_command("5 1 --done {file} --out new")
-      expect ran.exit_code == 1 and ran.stdout == "" and ran.stderr.contains(file)
+      expect refusal("5 1 --done {file} --out new", 1).contains(file)
     }
-
-    expect io.list_names(".") == before
   })
 }
 
@@ -391,20 +377,13 @@ test "a named puzzle joins a short deck with a range and a done file" with scena
 test "a deck of named puzzles has the same pages as when they're dealt by chance" with scenarios {
   with_tool(() => {
     by_chance = run_command("5 1 --deck 6 --out chance")
-    listed = by_chance.stdout.lines().filter_map(line => line.cut_text(". ").1)
-    options = listed.reversed().map(line => "--with '{line.cut_text(" in ").0}'").join(" ")
+    listed = listed_titles(by_chance.stdout)
+    options = listed.reversed().map(title => "--with '{title}'").join(" ")
     expect listed.size == 6 and run_command("5 1 --deck 6 --out named {options}") == by_chance
     for file in io.list_names("chance") {
       expect read_file("named/{file}") == read_file("chance/{file}")
     }
   })
-}
-
-fn expect_refusal(arguments: Str, exit_code: u8, message: Str) {
-  before = io.list_names(".")
-  ran = run_command("{arguments} --out new")
-  expect ran.exit_code == exit_code and ran.stdout == ""
-  expect ran.stderr.starts_with("coins: {message}") and io.list_names(".") == before
 }
 
 test "refuses a title that isn't two shapes of this count, and shows it as typed" with scenarios {
@@ -792,8 +771,7 @@ test "a full deck has just the puzzles that none of its done files lists" (files
 
     ran = run_command(arguments)
     expect ran.exit_code == if left.is_empty() { 1 } else { 0 }
-    listed = ran.stdout.lines().filter_map(line => line.cut_text(". ").1)
-    expect listed.map(line => copy line.cut_text(" in ").0) == left
+    expect listed_titles(ran.stdout) == left
   })
 }
 
