@@ -4,143 +4,13 @@ import tasks
 import server/scenarios { CommandResult, read_file, remove_file, run_command, write_file }
 import ./end_to_end/helpers { expect_refusal, listed_titles, refusal }
 
-fn with_tool(scene: fn()) {
-  scenarios.run(main, autostart: false, files: [("taken", "a file")], scene)
-}
-
-test "saves four cards and their answers, and lists them" with scenarios {
-  with_tool(() => {
-    stdout = """
-      1. Crescent to Bowl in 3 moves
-      2. Hourglass to Slingshot in 4 moves
-      3. Boat to Horseshoe in 4 moves
-      4. Hat to Line in 4 moves
-      Saved coins-5-seed-1-cards.svg and coins-5-seed-1-answers.svg
-
-      """
-    expect run_command("5 1") == CommandResult { stdout }
-    saved = read_file("coins-5-seed-1-cards.svg") else panic("no cards")
-    expect saved.count("class='card'") == 4 and saved.count("class='coin'") == 4 * 2 * 5
-    answers = read_file("coins-5-seed-1-answers.svg") else panic("no answers")
-    expect answers.count("class='slide'") == 3 + 4 + 4 + 4
-
-    expect run_command("5 1 --out new/folder").exit_code == 0
-    expect read_file("new/folder/coins-5-seed-1-cards.svg") == saved
-  })
-}
-
-test "a sheet replaces files of the same name" with scenarios {
-  with_tool(() => {
-    write_file("coins-4-seed-1-cards.svg", "an older sheet")
-    expect run_command("4 1").stdout.ends_with(" and coins-4-seed-1-answers.svg\n")
-    expect scenarios.holds(read_file("coins-4-seed-1-cards.svg"), ">Puzzle 1<")
-  })
-}
-
-test "takes a negative seed" with scenarios {
-  with_tool(() => {
-    expect run_command("4 -7").exit_code == 0
-    expect read_file("coins-4-seed--7-cards.svg") is not none
-  })
-}
+pub fn with_tool(scene: fn()) { scenarios.run(main, autostart: false, scene) }
 
 test "refuses a wrong count or seed" with scenarios {
   with_tool(() => {
     for arguments in ["", "6", "3 1", "11 1", "six 1", "6 1.5", "6 9223372036854775808"] {
       _ = refusal(arguments, 2)
     }
-  })
-}
-
-test "says so when it can't save" with scenarios {
-  with_tool(() => {
-    expect refusal("4 1 --out taken", 1) == "coins: \"taken\": it isn't a folder\n"
-    expect read_file("taken") == "a file"
-  })
-}
-
-test "a sheet of six coins is the same as before there were decks" with scenarios {
-  with_tool(() => {
-    stdout = """
-      1. Canoe to Slingshot in 3 moves
-      2. Ring to Spinning top in 4 moves
-      3. Raft to Canoe in 4 moves
-      4. Arrow to Line in 5 moves
-      Saved coins-6-seed-1-cards.svg and coins-6-seed-1-answers.svg
-
-      """
-    expect run_command("6 1") == CommandResult { stdout }
-  })
-}
-
-test "saves a deck four cards to a page, with the list's numbers" with scenarios {
-  with_tool(() => {
-    name = "coins-4-seed-1-deck-7-moves-3-8"
-    stdout = """
-      1. Boot to Line in 3 moves
-      2. Diamond to Hockey stick in 3 moves
-      3. Diamond to Zigzag in 3 moves
-      4. Propeller to Hockey stick in 3 moves
-      5. Propeller to Zigzag in 3 moves
-      6. Diamond to Line in 4 moves
-      7. Propeller to Line in 4 moves
-      Saved {name}-cards-01.svg and {name}-answers-01.svg
-      Saved {name}-cards-02.svg and {name}-answers-02.svg
-
-      """
-    expect run_command("4 1 --deck 7") == CommandResult { stdout }
-    expect run_command("4 1 --deck 7 --out new/folder") == CommandResult { stdout }
-    for (file, kind) in [("cards", "Puzzle"), ("answers", "Answer")] {
-      page = read_file("{name}-{file}-02.svg") else panic("no second page")
-      expect page.count("class='card'") == 3 and every n in 5..=7 { page.contains(">{kind} {n}<") }
-      expect read_file("new/folder/{name}-{file}-02.svg") == page
-    }
-  })
-}
-
-test "keeps a deck to a range of moves" with scenarios {
-  with_tool(() => {
-    name = "coins-6-seed-3-deck-10-moves-6-8"
-    stdout = """
-      1. Butterfly to Lightning in 6 moves
-      2. Raft to Line in 6 moves
-      3. Ring to Lightning in 6 moves
-      4. Spinning top to Line in 6 moves
-      5. Triangle to Lightning in 6 moves
-      6. Triangle to Stairs in 6 moves
-      7. Wishbone to Line in 6 moves
-      8. Butterfly to Line in 7 moves
-      9. Ring to Line in 7 moves
-      10. Triangle to Line in 7 moves
-      Saved {name}-cards-01.svg and {name}-answers-01.svg
-      Saved {name}-cards-02.svg and {name}-answers-02.svg
-      Saved {name}-cards-03.svg and {name}-answers-03.svg
-
-      """
-    expect run_command("6 3 --deck 10 --moves 6-8") == CommandResult { stdout }
-  })
-}
-
-test "a short deck says so, and is named for the puzzles that it has" with scenarios {
-  with_tool(() => {
-    name = "coins-4-seed-1-deck-2-moves-4-4"
-    stdout = """
-      1. Diamond to Line in 4 moves
-      2. Propeller to Line in 4 moves
-      Found only 2 of 4
-      Saved {name}-cards-01.svg and {name}-answers-01.svg
-
-      """
-    expect run_command("4 1 --moves 4") == CommandResult { stdout }
-    expect run_command("4 1 --deck 200").stdout.contains("moves\nFound only 7 of 200\nSaved ")
-  })
-}
-
-test "an option makes a deck even if it has its default value" with scenarios {
-  with_tool(() => {
-    ran = run_command("5 1 --deck 4")
-    expect ran.stdout.ends_with(" and coins-5-seed-1-deck-4-moves-3-8-answers-01.svg\n")
-    expect run_command("5 1 --moves 3-8") == ran
   })
 }
 
@@ -159,12 +29,6 @@ test "refuses a wrong size or range, and saves nothing" with scenarios {
     ] {
       _ = refusal("6 1 {options}", 2)
     }
-  })
-}
-
-test "says so when no puzzles fit, and saves nothing" with scenarios {
-  with_tool(() => {
-    expect refusal("4 1 --moves 5-8 --out new", 1) == "coins: no puzzles fit\n"
   })
 }
 
@@ -441,24 +305,6 @@ test "refuses a named puzzle that's done or outside the range" with scenarios {
     for moves in ["4", "5-8"] {
       expect_refusal("4 1 --moves {moves} --with 'Boot to Line'", 1, `"Boot to Line" isn't among`)
     }
-  })
-}
-
-test "a deck with nothing named is the same as before there were titles" with scenarios {
-  with_tool(() => {
-    name = "coins-6-seed-3-deck-6-moves-3-8"
-    stdout = """
-      1. Ring to Wishbone in 3 moves
-      2. Slingshot to Canoe in 3 moves
-      3. Wishbone to Slingshot in 4 moves
-      4. Raft to Stairs in 5 moves
-      5. Butterfly to Lightning in 6 moves
-      6. Triangle to Line in 7 moves
-      Saved {name}-cards-01.svg and {name}-answers-01.svg
-      Saved {name}-cards-02.svg and {name}-answers-02.svg
-
-      """
-    expect run_command("6 3 --deck 6") == CommandResult { stdout }
   })
 }
 
