@@ -89,7 +89,8 @@ test "every puzzle is the same when it's named as when it's dealt by chance" {
   }
 }
 
-// Follows the ticket's words with a pile for each move count, and lets the deck break the ties.
+// Follows NOTES.md's rules for dealing with a pile for each move count, and lets the deck break the
+// ties.
 fn expect_dealt_by_the_rules(dealt: [Puzzle], offered: [Puzzle], request: Request) {
   var piles = List.filled(9, List<Puzzle>())
   for puzzle in offered {
@@ -121,7 +122,7 @@ fn expect_dealt_by_the_rules(dealt: [Puzzle], offered: [Puzzle], request: Reques
 
 fn roles(puzzle: Puzzle) -> List<Text> { ["start {puzzle.start.name}", "goal {puzzle.goal.name}"] }
 
-test "any request is dealt as the ticket says" (
+test "any request is dealt named puzzles first, then each move count in turn, least used first" (
   size: DeckSize,
   a: MoveCount,
   b: MoveCount,
@@ -148,7 +149,7 @@ test "any request is dealt as the ticket says" (
     == choose(offered, naming, seed)
 }
 
-test "six coins, which have five move counts, are dealt as the ticket says" {
+test "the five move counts of six coins take turns, and each deals its least used shapes" {
   offered = puzzles.on_offer(6, 8)
   expect Set.of(offered.map(puzzle => puzzle.answer.size)).size == 5
   for size in [1, 4, 30, 200] {
