@@ -89,8 +89,7 @@ test "every puzzle is the same when it's named as when it's dealt by chance" {
   }
 }
 
-// Follows NOTES.md's rules for dealing with a pile for each move count, and lets the deck break the
-// ties.
+// Deals by NOTES.md's rules, from a pile for each move count, and lets the deck break the ties.
 fn expect_dealt_by_the_rules(dealt: [Puzzle], offered: [Puzzle], request: Request) {
   var piles = List.filled(9, List<Puzzle>())
   for puzzle in offered {

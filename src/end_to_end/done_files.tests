@@ -217,6 +217,48 @@ test "lists are read that were each saved with a byte order mark, and then joine
   })
 }
 
+test "a numbered line may have a note, and a Saved line needs its capital" with scenarios {
+  with_tool(() => {
+    write_file(
+      "done.txt",
+      """
+        \u{feff}1. Diamond to Hockey stick in 9 moves, done in the car\r
+        \u{feff}2. propeller to zigzag
+        {saved_sheet("coins-6-seed-1").lower_ascii()}
+
+        """,
+    )
+    printed = """
+      1. Boot to Line in 3 moves
+      2. Diamond to Zigzag in 3 moves
+      3. Propeller to Hockey stick in 3 moves
+      4. Diamond to Line in 4 moves
+      5. Propeller to Line in 4 moves
+      Found only 5 of 7
+      {saved_deck("coins-4-seed-1-deck-5-moves-3-8", pages: 2)}
+      """
+    expect_printed("4 1 --deck 7 --done done.txt", printed)
+  })
+}
+
+test "a numbered line that has lost its newline isn't split" with scenarios {
+  with_tool(() => {
+    write_file("a.txt", "1. boot to line1. Diamond to Line in 4 moves\n")
+    write_file("b.txt", "1. Diamond to Zigzag in 3 moves1. Propeller to Line in 4 moves\n")
+    printed = """
+      1. Boot to Line in 3 moves
+      2. Diamond to Hockey stick in 3 moves
+      3. Propeller to Hockey stick in 3 moves
+      4. Propeller to Zigzag in 3 moves
+      5. Diamond to Line in 4 moves
+      6. Propeller to Line in 4 moves
+      Found only 6 of 7
+      {saved_deck("coins-4-seed-1-deck-6-moves-3-8", pages: 2)}
+      """
+    expect_printed("4 1 --deck 7 --done a.txt --done b.txt", printed)
+  })
+}
+
 test "names a done file that can't be read, and saves nothing" with scenarios {
   with_tool(() => {
     io.make_folders("folder")

@@ -28,6 +28,13 @@ test "titles alone make a deck, whatever their capitals and the blanks around th
   })
 }
 
+test "the blanks around a title may be tabs or no-break spaces" with scenarios {
+  with_tool(() => {
+    printed = "1. Boot to Line in 3 moves\n{saved_deck("coins-4-seed-1-deck-1-moves-3-8")}"
+    expect_printed("4 1 --deck 1 --with '\tBOOT TO LINE\u{a0}'", printed)
+  })
+}
+
 test "after the named puzzles come the fewest moves and the least used shapes" with scenarios {
   with_tool(() => {
     printed = """
@@ -99,6 +106,13 @@ test "refuses a title that isn't two shapes of this count, and shows it as typed
   })
 }
 
+test "refuses a title with its move count, before it reads a done file" with scenarios {
+  with_tool(() => {
+    title = "Boot to Line in 3 moves"
+    expect_refusal("4 1 --done missing.txt --with '{title}'", 2, "\"{title}\" isn't two shapes")
+  })
+}
+
 test "refuses more named puzzles than the deck's size" with scenarios {
   with_tool(() => {
     two = "--with 'Boot to Line' --with 'Diamond to Line'"
@@ -132,5 +146,14 @@ test "refuses a named puzzle that's done or outside the range" with scenarios {
     for moves in ["4", "5-8"] {
       expect_refusal("4 1 --moves {moves} --with 'Boot to Line'", 1, `"Boot to Line" isn't among`)
     }
+  })
+}
+
+test "refuses a named puzzle that only the last of the done files lists" with scenarios {
+  with_tool(() => {
+    write_file("a.txt", "1. Diamond to Line in 4 moves\n")
+    write_file("b.txt", "1. Boot to Line in 3 moves\n")
+    arguments = "4 1 --done a.txt --done b.txt --with 'boot to line'"
+    expect_refusal(arguments, 1, `"boot to line" is in the done file`)
   })
 }

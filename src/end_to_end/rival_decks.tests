@@ -1,5 +1,4 @@
-// Decks that compete for the same file names: one after another, at once, and while faults stop
-// them.
+// Decks that compete for the same file names: in turn, at once, and while faults stop them.
 import io
 import tasks
 import server/scenarios { CommandResult, read_file, remove_file, run_command, write_file }

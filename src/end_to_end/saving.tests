@@ -75,6 +75,21 @@ test "a folder with a page's name moves the deck on" with scenarios {
   })
 }
 
+test "a folder that's passed over keeps what's in it" with scenarios {
+  with_tool(() => {
+    name = "coins-4-seed-1-deck-2-moves-4-4"
+    write_file("{name}-answers-01.svg/keep.txt", "keep\n")
+    printed = """
+      1. Diamond to Line in 4 moves
+      2. Propeller to Line in 4 moves
+      Found only 2 of 4
+      {saved_deck("{name}-set-2")}
+      """
+    expect_printed("4 1 --moves 4", printed)
+    expect read_file("{name}-answers-01.svg/keep.txt") == "keep\n"
+  })
+}
+
 test "decks are kept apart on a disk with no links, and no way to sync a folder" with scenarios {
   with_tool(() => {
     scenarios.main_host().edit_disk(disk => {

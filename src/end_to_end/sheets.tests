@@ -51,6 +51,22 @@ test "a sheet replaces files of the same name" with scenarios {
   })
 }
 
+test "a sheet replaces an older one in the folder that's named by -o" with scenarios {
+  with_tool(() => {
+    file = "new/folder/coins-4-seed--7-cards.svg"
+    write_file(file, "an older sheet\n")
+    printed = """
+      1. Boot to Line in 3 moves
+      2. Diamond to Hockey stick in 3 moves
+      3. Propeller to Zigzag in 3 moves
+      4. Diamond to Line in 4 moves
+      {saved_sheet("coins-4-seed--7")}
+      """
+    expect_printed("4 -7 -o new/folder", printed)
+    expect scenarios.holds(read_file(file), ">Puzzle 1<")
+  })
+}
+
 test "says so when it can't save" with scenarios {
   with_tool(() => {
     write_file("taken", "a file")
