@@ -1,12 +1,10 @@
 import cli
 import io
-import streams
-import system
 import ./cards
 import ./deck { DeckSize, MoveRange, Request }
-import ./done { DoneList }
+import ./done
 import ./pages { Pair }
-import ./puzzles { Names, Puzzle, per_sheet }
+import ./puzzles { Puzzle, per_sheet }
 import ./shapes { CoinCount }
 import ./titles
 
@@ -37,12 +35,6 @@ type NoPuzzles {}
 
 NoPuzzles is Shown {
   fn text(self) -> LogLine { "no puzzles fit" }
-}
-
-type HasZeroByte { file: Text }
-
-HasZeroByte is Shown {
-  fn text(self) -> LogLine { "{@file} has a zero byte, so save it as UTF-8" }
 }
 
 fn run(options: Options) {
@@ -78,7 +70,7 @@ fn make_deck(options: Options, folder: Path) {
   request = Request {
     size,
     moves: options.moves else MoveRange {},
-    done: read_all_done(options.done, options.coins),
+    done: done.read_all(options.done.map(file => file.path()), options.coins),
     named: Set.of(named.keys()),
   }
 
@@ -105,27 +97,6 @@ fn make_deck(options: Options, folder: Path) {
   print_list(chosen)
   if chosen.size < request.size { Console.print("Found only {chosen.size} of {request.size}") }
   for files in saved { Console.print("Saved {files.cards} and {files.answers}") }
-}
-
-fn read_all_done(files: [cli.File], coins: CoinCount) -> Set<Names> {
-  var names = Set<Names>()
-  for file in files { names.add_all(read_done(file.path(), coins)) }
-  names
-}
-
-fn read_done(path: Path, coins: CoinCount) -> Set<Names> {
-  var file = io.reader(path), lines = streams.LineReader.new(system.no_limit)
-  var list = DoneList(coins)
-  while lines.next(() => next_text(edit file)) { list.add_line(lines.line()) }
-  list.names()
-}
-
-// Zero bytes are looked for as they're read, since a file of them may have no end to its first
-// line.
-fn next_text(edit file: io.Reader) -> List<u8>? {
-  chunk = try file.next()
-  if chunk.find(0) is not none { fail HasZeroByte { file: file.name } }
-  chunk
 }
 
 fn print_list(all: [Puzzle]) {
