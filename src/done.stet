@@ -2,6 +2,7 @@
 import io
 import streams
 import system
+import ./file_names
 import ./puzzles { Names }
 import ./shapes { CoinCount, Shape }
 
@@ -48,12 +49,12 @@ fn DoneList.new(coins: CoinCount) -> DoneList {
 
 fn DoneList.add_line(edit self, line: [u8]) {
   var rest = trimmed(line)
-  while saved_coins(rest) is some(coins) {
+  while file_names.saved_coins(rest) is some(coins) {
     if coins == @coins { @done.add_all(@waiting) }
     @waiting.clear()
 
     // If its newline was lost, the next line follows its file names.
-    rest = trimmed(after_file_names(rest) else return)
+    rest = trimmed(file_names.after_saved_line(rest) else return)
   }
 
   if listed_names(rest, @gallery) is some(names) { @waiting.add(names) }
@@ -89,15 +90,4 @@ fn listed_names(line: [u8], gallery: [Shape]) -> Names? {
 // What follows `words`, if the text begins with them in any capitals.
 fn after(words: Str, text: [u8]) -> [u8]? {
   if text.starts_with_no_case_ascii(words) { text[words.size..] } else { none }
-}
-
-fn after_file_names(saved_line: [u8]) -> [u8]? {
-  after_cards = try saved_line.cut_bytes(".svg").1
-  after_cards.cut_bytes(".svg").1
-}
-
-// Reads the coin count from a line such as "Saved coins-6-seed-1-cards.svg and …".
-fn saved_coins(line: [u8]) -> Int? {
-  (digits, some(_)) = (try line.strip_prefix("Saved coins-")).cut('-') else return none
-  Int.of(try digits.parse_digits(10))
 }

@@ -3,6 +3,7 @@ import io
 import ./cards
 import ./deck { DeckSize, MoveRange, Request }
 import ./done
+import ./file_names { DeckLabel }
 import ./pages { Pair }
 import ./puzzles { Puzzle, per_sheet }
 import ./shapes { CoinCount }
@@ -53,12 +54,12 @@ fn make_sheet(options: Options, folder: Path) {
   io.make_folders(folder)
 
   sheet = puzzles.make(options.coins, options.seed)
-  name = "coins-{options.coins}-seed-{options.seed}"
-  io.save("{folder}/{name}-cards.svg", cards.puzzle_sheet(sheet, options.seed))
-  io.save("{folder}/{name}-answers.svg", cards.answer_sheet(sheet, options.seed))
+  names = file_names.of_sheet(options.coins, options.seed)
+  io.save("{folder}/{names.cards}", cards.puzzle_sheet(sheet, options.seed))
+  io.save("{folder}/{names.answers}", cards.answer_sheet(sheet, options.seed))
 
   print_list(sheet)
-  Console.print("Saved {name}-cards.svg and {name}-answers.svg")
+  Console.print(names.saved_line())
 }
 
 fn make_deck(options: Options, folder: Path) {
@@ -82,7 +83,13 @@ fn make_deck(options: Options, folder: Path) {
 
   if chosen.is_empty() { fail NoPuzzles {} }
 
-  name = "coins-{options.coins}-seed-{options.seed}-deck-{chosen.size}-moves-{request.moves}"
+  label = DeckLabel {
+    coins: options.coins,
+    seed: options.seed,
+    size: chosen.size,
+    moves: request.moves,
+  }
+
   var drawn = List<Pair>()
   for i, page in chosen.chunks(per_sheet) {
     first = i * per_sheet + 1
@@ -92,11 +99,11 @@ fn make_deck(options: Options, folder: Path) {
     })
   }
 
-  saved = pages.save(folder, name, drawn)
+  saved = pages.save(folder, label, drawn)
 
   print_list(chosen)
   if chosen.size < request.size { Console.print("Found only {chosen.size} of {request.size}") }
-  for files in saved { Console.print("Saved {files.cards} and {files.answers}") }
+  for names in saved { Console.print(names.saved_line()) }
 }
 
 fn print_list(all: [Puzzle]) {

@@ -1,18 +1,19 @@
 // Saves a deck's pages beside those of other decks, without replacing any file.
 import io
+import ./file_names { DeckLabel, FileNames }
 
-// A page of cards and its page of answers, as their SVG or as their file names.
+// A page of cards and its page of answers, as their SVG.
 pub data Pair { cards: Text, answers: Text }
 
 // Saves the pages as the first set that has room for them all, and returns their names.
 //
 // Runs that overlap need no lock, because they all add a set's files in the same order. Where two
 // decks first differ, only one gets the name, and all that the other has saved belongs to both.
-pub fn save(folder: Path, name: Str, pages: [Pair]) -> List<Pair> {
+pub fn save(folder: Path, label: DeckLabel, pages: [Pair]) -> List<FileNames> {
   io.make_folders(folder)
   var set = 1
   loop {
-    names = List.filled_by(pages.size, i => file_names(name, set, i + 1))
+    names = List.filled_by(pages.size, i => file_names.of_deck_page(label, set, i + 1))
     if all_files(folder, names, pages, has_room) and all_files(folder, names, pages, add) {
       io.sync(folder)  // A run that was stopped may have left a page whose name isn't durable yet.
       return names
@@ -25,7 +26,7 @@ pub fn save(folder: Path, name: Str, pages: [Pair]) -> List<Pair> {
 // Goes through a set's files in order, and stops at the first for which `f` is false.
 fn all_files<E>(
   folder: Path,
-  names: [Pair],
+  names: [FileNames],
   pages: [Pair],
   f: fn(Path, Str) -> Bool fails E,
 ) -> Bool {
@@ -35,14 +36,6 @@ fn all_files<E>(
   }
 
   true
-}
-
-fn file_names(name: Str, set: Int, page: Int) -> Pair {
-  stem = if set == 1 { "{name}" } else { "{name}-set-{set}" }
-  Pair {
-    cards: "{stem}-cards-{page.zero_pad(2)}.svg",
-    answers: "{stem}-answers-{page.zero_pad(2)}.svg",
-  }
 }
 
 fn has_room(path: Path, svg: Str) -> Bool { not io.exists(path) or holds(path, svg) }
