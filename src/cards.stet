@@ -4,12 +4,11 @@ import ./drawing { Rect, number }
 import ./plane { points }
 import ./puzzles { Puzzle }
 import ./rules { can_make, needs_at_least }
+import ./titles
 
 const card_width = 95
 const card_height = 127
 const max_coin_width = 12.0
-
-pub fn title(puzzle: Puzzle) -> Text { "{puzzle.start.name} to {puzzle.goal.name}" }
 
 // The words on a card's banner, and in the list of puzzles.
 pub fn move_count(puzzle: Puzzle) -> Text {
@@ -46,7 +45,7 @@ fn sheet(all: [Puzzle], seed: Int, first: Int, kind: Str, body: fn(Puzzle) -> Ht
       <rect x='1.5' y='1.5' width='{card_width - 3}' height='{card_height - 3}' rx='4' fill='none' stroke='#24404f' stroke-width='0.35'/>
       <text x='7' y='8.5' font-size='2.8' text-anchor='start'>{kind} {first + i}</text>
       <text x='88' y='8.5' font-size='2.8' text-anchor='end'>{puzzle.start.coins.size} coins, seed {seed}</text>
-      <text x='47.5' y='16' font-size='5' font-weight='bold' font-family='Georgia, serif'>{title(puzzle)}</text>
+      <text x='47.5' y='16' font-size='5' font-weight='bold' font-family='Georgia, serif'>{titles.of(puzzle.names())}</text>
       {body(puzzle)}
       </g>
 

@@ -5,6 +5,7 @@ import system
 import ./file_names
 import ./puzzles { Names }
 import ./shapes { CoinCount, Shape }
+import ./titles
 
 type HasZeroByte { file: Text }
 
@@ -57,37 +58,11 @@ fn DoneList.add_line(edit self, line: [u8]) {
     rest = trimmed(file_names.after_saved_line(rest) else return)
   }
 
-  if listed_names(rest, @gallery) is some(names) { @waiting.add(names) }
+  if titles.read_numbered_line(rest, @gallery) is some(names) { @waiting.add(names) }
 }
 
 // The lines that no "Saved" line follows belong to this run's coin count.
 fn DoneList.names(self) -> Set<Names> { @done.union(@waiting) }
 
-// Drops the blanks around a line, and any byte order mark from when it began a file.
+// Drops the ASCII blanks around a line, and any byte order mark from when it began a file.
 fn trimmed(line: [u8]) -> [u8] { (line.trim().strip_prefix("\u{feff}") else line).trim() }
-
-// Reads a line such as "2. Boot to Line in 3 moves". Only its names matter.
-fn listed_names(line: [u8], gallery: [Shape]) -> Names? {
-  (number, some(title)) = line.cut_bytes(". ") else return none
-  if number.is_empty() or not number.all(byte => byte.is_digit()) { return none }
-
-  var fitting = List<Names>()
-  for start in gallery {
-    after_start = after(start.name, title) else continue
-    rest = after(" to ", after_start) else continue
-    for goal in gallery {
-      if after(goal.name, rest) is some(end)
-          and (end.is_empty() or after(" in ", end) is not none) {
-        fitting.push(Names { start: start.name, goal: goal.name })
-      }
-    }
-  }
-
-  // "Bowl to Line in sand" also fits a goal that's called "Line".
-  fitting.max_by(names => (names.start.size + names.goal.size, names.start.size))
-}
-
-// What follows `words`, if the text begins with them in any capitals.
-fn after(words: Str, text: [u8]) -> [u8]? {
-  if text.starts_with_no_case_ascii(words) { text[words.size..] } else { none }
-}

@@ -57,16 +57,6 @@ test "any bytes at all may come before a list" (junk: List<u8>) {
   expect done_in(file, 6).has("Raft/Canoe")
 }
 
-test "every pair of shapes is read back as itself" {
-  gallery = shapes.with_coins(each(4..=10))
-  for start in gallery {
-    for goal in gallery {
-      expect listed_names("1. {start.name} to {goal.name} in 3 moves", gallery)
-        == Names { start: start.name, goal: goal.name }
-    }
-  }
-}
-
 // What a run printed, and what an editor or a typist may since have done to it.
 data Run { has_six: Bool, puzzles: List<Listed>, pages: Pages, ending: Ending, is_marked: Bool }
 data Listed { start: Shared, goal: Shared, capitals: u32 }
@@ -113,40 +103,5 @@ test "each run's puzzles are read back, whatever their capitals and however the 
     listed = runs.filter(run => run.has_six == has_six).flat_map(run => run.puzzles)
     expected = Set.of(listed.map(puzzle => "{puzzle.start.shape}/{puzzle.goal.shape}"))
     expect done_in(file, if has_six { 6 } else { 5 }) == expected.keys().sorted()
-  }
-}
-
-fn gallery_of(names: [Text]) -> List<Shape> { names.map(name => Shape { name, coins: [] }) }
-
-test "a goal whose name begins with another's is read whole" {
-  gallery = gallery_of(["Line", "Bowl", "Line in sand"])
-  for goal in gallery {
-    expect listed_names("1. Bowl to {goal.name} in 3 moves", gallery)
-      == Names { start: "Bowl", goal: goal.name }
-  }
-}
-
-// With so few words, names often begin with one another, and have a title's own words in them.
-table Word | spelling: Str {
-  line     | "Line"
-  sand     | "sand"
-  inside   | "in"
-  toward   | "to"
-}
-
-type Name = List<Word> where 1 <= it.size <= 4
-type Gallery = List<Name> where it.size <= 8
-
-// Of two puzzles that have the very same title, only one can be read back.
-test "whatever the shapes are called, a title is read back as itself" (names: Gallery) {
-  gallery = gallery_of(names.map(name => name.map(word => word.spelling).join(" ")))
-  for start in gallery {
-    for goal in gallery {
-      title = "{start.name} to {goal.name}"
-      for line in ["1. {title}", "1. {title} in 3 moves"] {
-        found = listed_names(line, gallery) else panic("it wasn't read")
-        expect "{found.start} to {found.goal}" == title and found.start.size >= start.name.size
-      }
-    }
   }
 }

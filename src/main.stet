@@ -4,6 +4,7 @@ import ./cards
 import ./deck { DeckSize, MoveRange, Request }
 import ./done
 import ./file_names { DeckLabel }
+import ./named
 import ./pages { Pair }
 import ./puzzles { Puzzle, per_sheet }
 import ./shapes { CoinCount }
@@ -67,18 +68,18 @@ fn make_deck(options: Options, folder: Path) {
   claim never uses files except [files.read, io.make_folders, io.save_new, io.sync]
 
   size = options.deck else per_sheet
-  named = titles.read_all(options.titles.map(title => title.text()), options.coins, size)
+  typed = named.read_all(options.titles.map(title => title.text()), options.coins, size)
   request = Request {
     size,
     moves: options.moves else MoveRange {},
     done: done.read_all(options.done.map(file => file.path()), options.coins),
-    named: Set.of(named.keys()),
+    named: Set.of(typed.keys()),
   }
 
   offered = puzzles.on_offer(options.coins, request.moves.most)
   chosen = deck.choose(offered, request, options.seed) catch e {
-    problem: titles.Problem = if request.done.has(e.names) { :done } else { :not_offered }
-    fail titles.Refused { title: named[e.names], problem }
+    problem: named.Problem = if request.done.has(e.names) { :done } else { :not_offered }
+    fail named.Refused { title: typed[e.names], problem }
   }
 
   if chosen.is_empty() { fail NoPuzzles {} }
@@ -108,12 +109,12 @@ fn make_deck(options: Options, folder: Path) {
 
 fn print_list(all: [Puzzle]) {
   for i, puzzle in all {
-    Console.print("{i + 1}. {cards.title(puzzle)} in {cards.move_count(puzzle)}")
+    Console.print(titles.numbered_line(i + 1, puzzle.names(), cards.move_count(puzzle)))
   }
 }
 
 // `io.report` would escape a title's quotes and tabs, and it has to be shown as it was typed.
-fn report_title(refused: titles.Refused) -> u8 {
+fn report_title(refused: named.Refused) -> u8 {
   io.print_error("coins: \"{refused.title}\" {refused.problem.message}")
   refused.problem.exit_code
 }
@@ -122,7 +123,7 @@ fn main() -> u8 {
   options = cli.read<Options>("coins") catch e { return cli.report(e) }
   run(options) catch e {
     return match e {
-      titles.Refused(refused) => report_title(refused)
+      named.Refused(refused) => report_title(refused)
       else => io.report(1, "coins: {e}")
     }
   }

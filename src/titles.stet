@@ -1,42 +1,62 @@
-// Reads the titles that puzzles are asked for by, such as "Ring to Line".
+// A puzzle's title, such as "Ring to Line": how it's written, and the two ways that it's read.
+//
+// Both readers ignore the capitals A to Z, and need the blanks inside a title to be exact. They're
+// meant to differ in three ways:
+//
+//                            `read_typed`, for --with        `read_numbered_line`, for done files
+//   Blanks around it         Any Unicode ones are trimmed    None, once done.stet has trimmed the
+//                                                            ASCII ones around the whole line
+//   After the goal's name    Nothing                         Nothing, or " in " and anything
+//   If several puzzles fit   The first in shapes.txt wins    The longest title wins, and then the
+//                                                            longest start
 import unicode
-import ./deck { DeckSize }
 import ./puzzles { Names }
-import ./shapes { CoinCount, Shape }
+import ./shapes { Shape }
 
-pub table Problem | exit_code: u8 | message: Str {
-  not_two_shapes  | 2             | `isn't two shapes of this coin count, joined by " to "`
-  deck_is_full    | 2             | "is one more puzzle than the deck holds, so ask for a larger --deck"
-  not_offered     | 1             | "isn't among the puzzles for this coin count and range of moves"
-  done            | 1             | "is in the done file, so ask for it without --done"
+const after_number = ". "
+const between_names = " to "
+const before_moves = " in "
+
+pub fn of(names: Names) -> Text { "{names.start}{between_names}{names.goal}" }
+
+// A line of a run's list, such as "2. Boot to Line in 3 moves".
+pub fn numbered_line(number: Int, names: Names, move_count: Str) -> Text {
+  "{number}{after_number}{of(names)}{before_moves}{move_count}"
 }
 
-pub data Refused { title: Text, problem: Problem }
-
-// The puzzles that are named, each with its title as it was first typed.
-pub fn read_all(typed: [Text], coins: CoinCount, size: DeckSize) -> Map<Names, Text> {
-  claim if succeeds { result.size <= size }
-
-  gallery = shapes.with_coins(coins)
-  var named = Map<Names, Text>()
-  for title in typed {
-    names = names_in(title, gallery) else fail Refused { title, problem: :not_two_shapes }
-    if named.has(names) { continue }
-    if named.size == size { fail Refused { title, problem: :deck_is_full } }
-    named[names] = title
-  }
-
-  named
+pub fn read_typed(title: Str, gallery: [Shape]) -> Names? {
+  readings(unicode.trim(title), gallery, rest => rest.is_empty()).first()
 }
 
-fn names_in(title: Str, gallery: [Shape]) -> Names? {
+// Only the names matter, and not the number or the moves.
+pub fn read_numbered_line(line: [u8], gallery: [Shape]) -> Names? {
+  (number, some(text)) = line.cut_bytes(after_number) else return none
+  if number.is_empty() or not number.all(byte => byte.is_digit()) { return none }
+
+  // "Bowl to Line in sand" also fits a goal that's called "Line".
+  fitting =
+    readings(text, gallery, rest => rest.is_empty() or after(before_moves, rest) is not none)
+  fitting.max_by(names => (names.start.size + names.goal.size, names.start.size))
+}
+
+// Each pair of shapes whose title begins the text and leaves a rest that `may_follow` accepts, in
+// the gallery's order.
+fn readings(text: [u8], gallery: [Shape], may_follow: fn([u8]) -> Bool) -> List<Names> {
+  var found = List<Names>()
   for start in gallery {
+    after_start = after(start.name, text) else continue
+    from_goal = after(between_names, after_start) else continue
     for goal in gallery {
-      if unicode.trim(title).equals_no_case_ascii("{start.name} to {goal.name}") {
-        return Names { start: start.name, goal: goal.name }
+      if after(goal.name, from_goal) is some(rest) and may_follow(rest) {
+        found.push(Names { start: start.name, goal: goal.name })
       }
     }
   }
 
-  none
+  found
+}
+
+// What follows `words`, if the text begins with them in any capitals.
+fn after(words: Str, text: [u8]) -> [u8]? {
+  if text.starts_with_no_case_ascii(words) { text[words.size..] } else { none }
 }
