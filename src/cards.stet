@@ -1,4 +1,4 @@
-// Lays out sheets of cards. Lengths are in millimeters, and a sheet fits both A4 and Letter paper.
+// Lays out pages of cards. Lengths are in millimeters, and a page fits both A4 and Letter paper.
 import markup
 import ./drawing { Rect, number }
 import ./plane { points }
@@ -6,9 +6,13 @@ import ./puzzles { Puzzle }
 import ./rules { can_make, needs_at_least }
 import ./titles
 
+const per_page = 4
 const card_width = 95
 const card_height = 127
 const max_coin_width = 12.0
+
+// A page of cards and its page of answers.
+pub data Page { cards_svg: Text, answers_svg: Text }
 
 // The words on a card's banner, and in the list of puzzles.
 pub fn move_count(puzzle: Puzzle) -> Text {
@@ -25,18 +29,24 @@ pub fn move_count(puzzle: Puzzle) -> Text {
   "{puzzle.answer.size} moves"
 }
 
-// The cards are numbered from `first`.
-pub fn puzzle_sheet(all: [Puzzle], seed: Int, first: Int = 1) -> Text {
-  sheet(all, seed, first, "Puzzle", challenge)
+// As many pages as the puzzles need, with their cards numbered straight through.
+pub fn draw_pages(all: [Puzzle], seed: Int) -> List<Page> {
+  var pages = List<Page>()
+  for i, on_page in all.chunks(per_page) { pages.push(draw_page(on_page, seed, i * per_page + 1)) }
+  pages
 }
 
-pub fn answer_sheet(all: [Puzzle], seed: Int, first: Int = 1) -> Text {
-  sheet(all, seed, first, "Answer", answer)
+// The cards are numbered from `first`.
+pub fn draw_page(all: [Puzzle], seed: Int, first: Int = 1) -> Page {
+  Page {
+    cards_svg: page_svg(all, seed, first, "Puzzle", challenge),
+    answers_svg: page_svg(all, seed, first, "Answer", answer),
+  }
 }
 
 // Two rows of two cards, each with a heading above its body. Places that are left over stay blank.
-fn sheet(all: [Puzzle], seed: Int, first: Int, kind: Str, body: fn(Puzzle) -> Html) -> Text {
-  require all.size <= puzzles.per_sheet
+fn page_svg(all: [Puzzle], seed: Int, first: Int, kind: Str, body: fn(Puzzle) -> Html) -> Text {
+  require all.size <= per_page
 
   var cards = List<Html>()
   for i, puzzle in all {

@@ -4,6 +4,8 @@ import ./puzzles { Names, Puzzle, max_moves, min_moves }
 
 pub type DeckSize = Int where 1 <= it <= 200
 
+pub const default_size: DeckSize = 4
+
 pub data MoveRange { fewest: Int = min_moves, most: Int = max_moves }
   where min_moves <= fewest <= most <= max_moves
 

@@ -5,8 +5,8 @@ import ./deck { DeckSize, MoveRange, Request }
 import ./done
 import ./file_names { DeckLabel }
 import ./named
-import ./pages { Pair }
-import ./puzzles { Puzzle, per_sheet }
+import ./pages
+import ./puzzles { Puzzle }
 import ./shapes { CoinCount }
 import ./titles
 
@@ -55,9 +55,10 @@ fn make_sheet(options: Options, folder: Path) {
   io.make_folders(folder)
 
   sheet = puzzles.make(options.coins, options.seed)
+  page = cards.draw_page(sheet, options.seed)
   names = file_names.of_sheet(options.coins, options.seed)
-  io.save("{folder}/{names.cards}", cards.puzzle_sheet(sheet, options.seed))
-  io.save("{folder}/{names.answers}", cards.answer_sheet(sheet, options.seed))
+  io.save("{folder}/{names.cards}", page.cards_svg)
+  io.save("{folder}/{names.answers}", page.answers_svg)
 
   print_list(sheet)
   Console.print(names.saved_line())
@@ -67,7 +68,7 @@ fn make_deck(options: Options, folder: Path) {
   // A deck only adds files under names that are free, so it changes no page and no done file.
   claim never uses files except [files.read, io.make_folders, io.save_new, io.sync]
 
-  size = options.deck else per_sheet
+  size = options.deck else deck.default_size
   typed = named.read_all(options.titles.map(title => title.text()), options.coins, size)
   request = Request {
     size,
@@ -91,16 +92,7 @@ fn make_deck(options: Options, folder: Path) {
     moves: request.moves,
   }
 
-  var drawn = List<Pair>()
-  for i, page in chosen.chunks(per_sheet) {
-    first = i * per_sheet + 1
-    drawn.push(Pair {
-      cards: cards.puzzle_sheet(page, options.seed, first),
-      answers: cards.answer_sheet(page, options.seed, first),
-    })
-  }
-
-  saved = pages.save(folder, label, drawn)
+  saved = pages.save(folder, label, cards.draw_pages(chosen, options.seed))
 
   print_list(chosen)
   if chosen.size < request.size { Console.print("Found only {chosen.size} of {request.size}") }

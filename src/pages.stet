@@ -1,15 +1,13 @@
 // Saves a deck's pages beside those of other decks, without replacing any file.
 import io
+import ./cards { Page }
 import ./file_names { DeckLabel, FileNames }
-
-// A page of cards and its page of answers, as their SVG.
-pub data Pair { cards: Text, answers: Text }
 
 // Saves the pages as the first set that has room for them all, and returns their names.
 //
 // Runs that overlap need no lock, because they all add a set's files in the same order. Where two
 // decks first differ, only one gets the name, and all that the other has saved belongs to both.
-pub fn save(folder: Path, label: DeckLabel, pages: [Pair]) -> List<FileNames> {
+pub fn save(folder: Path, label: DeckLabel, pages: [Page]) -> List<FileNames> {
   io.make_folders(folder)
   var set = 1
   loop {
@@ -27,12 +25,12 @@ pub fn save(folder: Path, label: DeckLabel, pages: [Pair]) -> List<FileNames> {
 fn all_files<E>(
   folder: Path,
   names: [FileNames],
-  pages: [Pair],
+  pages: [Page],
   f: fn(Path, Str) -> Bool fails E,
 ) -> Bool {
   for i, page in pages {
-    if not f("{folder}/{names[i].cards}", page.cards) { return false }
-    if not f("{folder}/{names[i].answers}", page.answers) { return false }
+    if not f("{folder}/{names[i].cards}", page.cards_svg) { return false }
+    if not f("{folder}/{names[i].answers}", page.answers_svg) { return false }
   }
 
   true

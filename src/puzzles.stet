@@ -9,7 +9,7 @@ import ./rules { Game, can_make, is_answer, needs_at_least }
 import ./search
 import ./shapes { CoinCount, Shape }
 
-pub const per_sheet = 4
+const per_sheet = 4
 
 // An answer card has room for this many moves, and the finished shape.
 pub const max_moves = 8
@@ -23,9 +23,9 @@ pub const min_moves = 1 + min_surprise
 // that a seed makes the same puzzles on any machine.
 const search_budget = 100_000
 
-// A deck runs even the largest searches, so it runs one fewer at once than a sheet, to stay within
-// a sheet's memory.
-const searches_at_once = per_sheet - 1
+// A deck runs even the largest searches. Three of those at once take about as much memory as the
+// four that a sheet runs.
+const searches_at_once = 3
 
 pub type Puzzle {
   pub readonly start: Shape,

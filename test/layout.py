@@ -1,4 +1,4 @@
-"""Works out where everything on a sheet is printed, and checks that it stays in its place.
+"""Works out where everything on a page is printed, and checks that it stays in its place.
 
 Points are complex numbers. A box is in millimeters from the corner of the page.
 """
@@ -139,7 +139,7 @@ def check_card(card, has_frames):
     return border
 
 
-def check_sheet(svg, has_frames):
+def check_layout(svg, has_frames):
     page = Box(0, 0, *(float(svg.get(side).removesuffix("mm")) for side in ["width", "height"]))
     assert svg.get("width").endswith("mm") and svg.get("height").endswith("mm")
     assert Box(*map(float, svg.get("viewBox").split())) == page and is_inside(page, PAPER)

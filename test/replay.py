@@ -15,7 +15,7 @@ from itertools import combinations
 from pathlib import Path
 from xml.etree import ElementTree
 
-from layout import check_sheet, ink, parts, points_along, transform
+from layout import check_layout, ink, parts, points_along, transform
 
 ROUNDING = 0.003  # The SVG has three decimal places.
 EXACT = 1e-9
@@ -220,11 +220,11 @@ def check(card, answer, count):
 
 
 def check_page(files, listed, first, count, seed):
-    sheets = [ElementTree.parse(file).getroot() for file in files]
-    check_sheet(sheets[0], has_frames=False)
-    check_sheet(sheets[1], has_frames=True)
-    cards, answers = (parts(sheet, "card") for sheet in sheets)
-    assert sheets[1].find(".//{*}marker[@id='arrowhead']") is not None
+    svgs = [ElementTree.parse(file).getroot() for file in files]
+    check_layout(svgs[0], has_frames=False)
+    check_layout(svgs[1], has_frames=True)
+    cards, answers = (parts(svg, "card") for svg in svgs)
+    assert svgs[1].find(".//{*}marker[@id='arrowhead']") is not None
     for i, (card, answer, line) in enumerate(zip(cards, answers, listed, strict=True)):
         assert transform(card) == transform(answer) == (complex(i % 2 * 95, i // 2 * 127), 1), "it's misplaced"
         check_words(card, answer, line, first + i, count, seed)
