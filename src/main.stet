@@ -55,10 +55,8 @@ fn make_sheet(options: Options, folder: Path) {
   io.make_folders(folder)
 
   sheet = puzzles.make(options.coins, options.seed)
-  page = cards.draw_page(sheet, options.seed)
   names = file_names.of_sheet(options.coins, options.seed)
-  io.save("{folder}/{names.cards}", page.cards_svg)
-  io.save("{folder}/{names.answers}", page.answers_svg)
+  pages.save_sheet(folder, names, cards.draw_page(sheet, options.seed))
 
   print_list(sheet)
   Console.print(names.saved_line())
@@ -92,7 +90,7 @@ fn make_deck(options: Options, folder: Path) {
     moves: request.moves,
   }
 
-  saved = pages.save(folder, label, cards.draw_pages(chosen, options.seed))
+  saved = pages.save_deck(folder, label, cards.draw_pages(chosen, options.seed))
 
   print_list(chosen)
   if chosen.size < request.size { Console.print("Found only {chosen.size} of {request.size}") }

@@ -1,56 +1,72 @@
-// Saves a deck's pages beside those of other decks, without replacing any file.
+// Saves pages. A sheet replaces files of the same name, but a deck never does.
 import io
 import ./cards { Page }
 import ./file_names { DeckLabel, FileNames }
 
+// A file that a deck wants to save.
+type PageFile { path: Path, svg: Str }
+
+type Written = whole_set | name_was_taken
+
+// The folder has to be there already.
+pub fn save_sheet(folder: Path, names: FileNames, page: Page) {
+  io.save("{folder}/{names.cards}", page.cards_svg)
+  io.save("{folder}/{names.answers}", page.answers_svg)
+}
+
 // Saves the pages as the first set that has room for them all, and returns their names.
-//
-// Runs that overlap need no lock, because they all add a set's files in the same order. Where two
-// decks first differ, only one gets the name, and all that the other has saved belongs to both.
-pub fn save(folder: Path, label: DeckLabel, pages: [Page]) -> List<FileNames> {
+pub fn save_deck(folder: Path, label: DeckLabel, pages: [Page]) -> List<FileNames> {
   io.make_folders(folder)
   var set = 1
   loop {
     names = List.filled_by(pages.size, i => file_names.of_deck_page(label, set, i + 1))
-    if all_files(folder, names, pages, has_room) and all_files(folder, names, pages, add) {
-      io.sync(folder)  // A run that was stopped may have left a page whose name isn't durable yet.
-      return names
+    files = in_saving_order(folder, names, pages)
+    if files.all(file => file.has_room()) {
+      match write_set(files) {
+        :whole_set => {
+          io.sync(folder)  // A stopped run may have left a page whose name isn't durable yet.
+          return names
+        }
+        :name_was_taken => {}  // Another run got there after we looked, so try the next set.
+      }
     }
 
     set += 1
   }
 }
 
-// Goes through a set's files in order, and stops at the first for which `f` is false.
-fn all_files<E>(
-  folder: Path,
-  names: [FileNames],
-  pages: [Page],
-  f: fn(Path, Str) -> Bool fails E,
-) -> Bool {
+// Runs that overlap need no lock, because they all write a set's files in this order. Where two
+// decks first differ, only one gets the name, and all that the other has saved belongs to both.
+fn in_saving_order(folder: Path, names: [FileNames], pages: [Page]) -> List<PageFile> {
+  var files = List<PageFile>()
   for i, page in pages {
-    if not f("{folder}/{names[i].cards}", page.cards_svg) { return false }
-    if not f("{folder}/{names[i].answers}", page.answers_svg) { return false }
+    files.push(PageFile { path: "{folder}/{names[i].cards}", svg: page.cards_svg })
+    files.push(PageFile { path: "{folder}/{names[i].answers}", svg: page.answers_svg })
   }
 
-  true
+  files
 }
 
-fn has_room(path: Path, svg: Str) -> Bool { not io.exists(path) or holds(path, svg) }
+// Writes the files that are missing, in order, and stops at a name that something else has.
+fn write_set(files: [PageFile]) -> Written {
+  for file in files {
+    io.save_new(file.path, file.svg) catch io.Error { reason: :exists, .. } {
+      if not file.is_saved() { return :name_was_taken }
+    }
+  }
 
-// Returns false if something else has taken the name.
-fn add(path: Path, svg: Str) -> Bool {
-  io.save_new(path, svg) catch io.Error { reason: :exists, .. } { return holds(path, svg) }
-  true
+  :whole_set
 }
+
+fn PageFile.has_room(self) -> Bool { not io.exists(@path) or @is_saved() }
 
 // A folder, a pipe, a link that can't be followed or a file that we may not read isn't the page.
-fn holds(path: Path, svg: Str) -> Bool {
+fn PageFile.is_saved(self) -> Bool {
   {
-    io.stat(path) is some(stat)
+    io.stat(@path) is some(stat)
       and stat.kind == :file
-      and stat.size == svg.size
-      and io.read(path) == svg.bytes
+      and stat.size == @svg.size
+      and io.read(@path) == @svg.bytes
   } catch io.Error { reason: :denied | :invalid, .. } {
     false
   }
