@@ -4,11 +4,11 @@ import ./cards
 import ./deck { DeckSize, MoveRange, Request }
 import ./done
 import ./file_names { DeckLabel }
-import ./named
+import ./listing
+import ./named { TypedTitles }
 import ./pages
-import ./puzzles { Puzzle }
+import ./puzzles
 import ./shapes { CoinCount }
-import ./titles
 
 // Makes four sliding coin puzzles, or a deck of them, and saves their cards and answers as SVG.
 data Options {
@@ -39,33 +39,42 @@ NoPuzzles is Shown {
   fn text(self) -> LogLine { "no puzzles fit" }
 }
 
+fn Options.asks_for_deck(self) -> Bool {
+  @deck is not none or @moves is not none or not @done.is_empty() or not @titles.is_empty()
+}
+
 fn run(options: Options) {
   folder: Path = options.out?.path() else "."
-  if options.deck is none
-      and options.moves is none
-      and options.done.is_empty()
-      and options.titles.is_empty() {
-    make_sheet(options, folder)
-  } else {
-    make_deck(options, folder)
-  }
+  if options.asks_for_deck() { make_deck(options, folder) } else { make_sheet(options, folder) }
 }
 
 fn make_sheet(options: Options, folder: Path) {
-  io.make_folders(folder)
+  io.make_folders(folder)  // This comes before the search, so that a wrong folder fails at once.
 
-  sheet = puzzles.make(options.coins, options.seed)
+  chosen = puzzles.make(options.coins, options.seed)
   names = file_names.of_sheet(options.coins, options.seed)
-  pages.save_sheet(folder, names, cards.draw_page(sheet, options.seed))
-
-  print_list(sheet)
-  Console.print(names.saved_line())
+  pages.save_sheet(folder, names, cards.draw_page(chosen, options.seed))
+  listing.print(chosen, puzzles.per_sheet, [names])
 }
 
+// Keep all of a deck's run inside this function, so that the claim covers it.
 fn make_deck(options: Options, folder: Path) {
   // A deck only adds files under names that are free, so it changes no page and no done file.
   claim never uses files except [files.read, io.make_folders, io.save_new, io.sync]
 
+  (coins, seed) = (options.coins, options.seed)
+  (request, typed) = read_request(options)
+  offered = puzzles.on_offer(coins, request.moves.most)
+  chosen = deck.choose(offered, request, seed) catch e { fail named.refusal(e, request, typed) }
+  if chosen.is_empty() { fail NoPuzzles {} }
+
+  label = DeckLabel { coins, seed, size: chosen.size, moves: request.moves }
+  saved = pages.save_deck(folder, label, cards.draw_pages(chosen, seed))
+  listing.print(chosen, request.size, saved)
+}
+
+// The titles are read before the done files, so that a wrong command line is reported first.
+fn read_request(options: Options) -> (Request, TypedTitles) {
   size = options.deck else deck.default_size
   typed = named.read_all(options.titles.map(title => title.text()), options.coins, size)
   request = Request {
@@ -75,45 +84,14 @@ fn make_deck(options: Options, folder: Path) {
     named: Set.of(typed.keys()),
   }
 
-  offered = puzzles.on_offer(options.coins, request.moves.most)
-  chosen = deck.choose(offered, request, options.seed) catch e {
-    problem: named.Problem = if request.done.has(e.names) { :done } else { :not_offered }
-    fail named.Refused { title: typed[e.names], problem }
-  }
-
-  if chosen.is_empty() { fail NoPuzzles {} }
-
-  label = DeckLabel {
-    coins: options.coins,
-    seed: options.seed,
-    size: chosen.size,
-    moves: request.moves,
-  }
-
-  saved = pages.save_deck(folder, label, cards.draw_pages(chosen, options.seed))
-
-  print_list(chosen)
-  if chosen.size < request.size { Console.print("Found only {chosen.size} of {request.size}") }
-  for names in saved { Console.print(names.saved_line()) }
-}
-
-fn print_list(all: [Puzzle]) {
-  for i, puzzle in all {
-    Console.print(titles.numbered_line(i + 1, puzzle.names(), cards.move_count(puzzle)))
-  }
-}
-
-// `io.report` would escape a title's quotes and tabs, and it has to be shown as it was typed.
-fn report_title(refused: named.Refused) -> u8 {
-  io.print_error("coins: \"{refused.title}\" {refused.problem.message}")
-  refused.problem.exit_code
+  (request, typed)
 }
 
 fn main() -> u8 {
   options = cli.read<Options>("coins") catch e { return cli.report(e) }
   run(options) catch e {
     return match e {
-      named.Refused(refused) => report_title(refused)
+      named.Refused(refused) => refused.report()
       else => io.report(1, "coins: {e}")
     }
   }

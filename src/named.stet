@@ -1,5 +1,6 @@
 // The puzzles that --with names, and why one may be refused.
-import ./deck { DeckSize }
+import io
+import ./deck { DeckSize, Request, Unavailable }
 import ./puzzles { Names }
 import ./shapes { CoinCount }
 import ./titles
@@ -14,7 +15,9 @@ pub table Problem | exit_code: u8 | message: Str {
 pub data Refused { title: Text, problem: Problem }
 
 // The puzzles that are named, each with its title as it was first typed.
-pub fn read_all(typed: [Text], coins: CoinCount, size: DeckSize) -> Map<Names, Text> {
+pub type TypedTitles = Map<Names, Text>
+
+pub fn read_all(typed: [Text], coins: CoinCount, size: DeckSize) -> TypedTitles {
   claim if succeeds { result.size <= size }
 
   gallery = shapes.with_coins(coins)
@@ -27,4 +30,17 @@ pub fn read_all(typed: [Text], coins: CoinCount, size: DeckSize) -> Map<Names, T
   }
 
   named
+}
+
+// Says why a deck can't have one of the puzzles that were named.
+pub fn refusal(unavailable: Unavailable, request: Request, typed: TypedTitles) -> Refused {
+  problem: Problem = if request.done.has(unavailable.names) { :done } else { :not_offered }
+  Refused { title: typed[unavailable.names], problem }
+}
+
+// Prints the message and returns the exit code. `io.report` would escape a title's quotes and tabs,
+// and it has to be shown as it was typed.
+pub fn Refused.report(self) -> u8 {
+  io.print_error("coins: \"{@title}\" {@problem.message}")
+  @problem.exit_code
 }

@@ -9,7 +9,7 @@ import ./rules { Game, can_make, is_answer, needs_at_least }
 import ./search
 import ./shapes { CoinCount, Shape }
 
-const per_sheet = 4
+pub const per_sheet = 4
 
 // An answer card has room for this many moves, and the finished shape.
 pub const max_moves = 8
