@@ -9,6 +9,7 @@ import ./named { TypedTitles }
 import ./pages
 import ./puzzles
 import ./shapes { CoinCount }
+import ./sheet
 
 // Makes four sliding coin puzzles, or a deck of them, and saves their cards and answers as SVG.
 data Options {
@@ -51,10 +52,10 @@ fn run(options: Options) {
 fn make_sheet(options: Options, folder: Path) {
   io.make_folders(folder)  // This comes before the search, so that a wrong folder fails at once.
 
-  chosen = puzzles.make(options.coins, options.seed)
+  chosen = sheet.choose(options.coins, options.seed)
   names = file_names.of_sheet(options.coins, options.seed)
   pages.save_sheet(folder, names, cards.draw_page(chosen, options.seed))
-  listing.print(chosen, puzzles.per_sheet, [names])
+  listing.print(chosen, sheet.size, [names])
 }
 
 // Keep all of a deck's run inside this function, so that the claim covers it.

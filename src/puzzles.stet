@@ -9,8 +9,6 @@ import ./rules { Game, can_make, is_answer, needs_at_least }
 import ./search
 import ./shapes { CoinCount, Shape }
 
-pub const per_sheet = 4
-
 // An answer card has room for this many moves, and the finished shape.
 pub const max_moves = 8
 
@@ -21,7 +19,7 @@ pub const min_moves = 1 + min_surprise
 
 // How many arrangements have their moves tried, from each start. This is a count and not a time, so
 // that a seed makes the same puzzles on any machine.
-const search_budget = 100_000
+pub const search_budget = 100_000
 
 // A deck runs even the largest searches. Three of those at once take about as much memory as the
 // four that a sheet runs.
@@ -114,7 +112,7 @@ pub fn Puzzle.out_of_place(self) -> Int {
 
 fn Puzzle.surprise(self) -> Int { @answer.size - @out_of_place() }
 
-fn surprising_from(
+pub fn surprising_from(
   start: Shape,
   goals: [Shape],
   budget: Int,
@@ -140,50 +138,9 @@ pub fn on_offer(count: CoinCount, most_moves: Int, budget: Int = search_budget) 
   found
 }
 
-// Whether two puzzles share a goal, or one is the other backward.
-fn Puzzle.resembles(self, other: Puzzle) -> Bool {
-  @goal.name == other.goal.name
-    or (@goal.name == other.start.name and @start.name == other.goal.name)
-}
-
-// How many of its two shapes are already on the sheet, in the same role.
-fn Puzzle.repeats(self, sheet: [Puzzle]) -> Int {
-  [
-    sheet.any(other => other.start.name == @start.name),
-    sheet.any(other => other.goal.name == @goal.name),
-  ].count(is_repeated => is_repeated)
-}
-
 // Each extra move of surprise makes a puzzle three times as likely.
 pub fn pick(choices: [Puzzle], edit rng: random.Rng) -> Puzzle? {
   claim if result is some(puzzle) { choices.has(puzzle) }
 
   choices[try rng.weighted(choices.map(puzzle => F64(3.pow(puzzle.surprise()))))]
-}
-
-// A sheet's puzzles, with the shortest first.
-pub fn make(count: CoinCount, seed: Int, budget: Int = search_budget) -> List<Puzzle> {
-  var rng = random.new(seed), gallery = shapes.with_coins(count)
-  rng.shuffle(edit gallery)
-
-  var chosen = List<Puzzle>(), found = List<Puzzle>()
-  for starts in gallery.chunks(per_sheet) {
-    if chosen.size == per_sheet { break }
-    for choices in cores.map(starts, start => surprising_from(start, gallery, budget)) {
-      fresh = choices.filter(choice => not chosen.any(other => choice.resembles(other)))
-      if chosen.size < per_sheet and pick(fresh, edit rng) is some(puzzle) { chosen.push(puzzle) }
-      found.extend(choices)
-    }
-  }
-
-  // Four coins have so few surprising puzzles that some have to share a shape.
-  while chosen.size < per_sheet {
-    unused = found.filter(puzzle => not chosen.has(puzzle))
-    fewest = unused.map(puzzle => puzzle.repeats(chosen)).min()
-    freshest = unused.filter(puzzle => puzzle.repeats(chosen) == fewest)
-    chosen.push(pick(freshest, edit rng) else panic("every count has enough surprising puzzles"))
-  }
-
-  chosen.sort_by(puzzle => puzzle.answer.size)
-  chosen
 }
