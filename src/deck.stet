@@ -1,6 +1,7 @@
 // Deals a deck of different puzzles, spread over their move counts and their shapes.
 import random
-import ./puzzles { Names, Puzzle, max_moves, min_moves }
+import ./offers { max_moves, min_moves }
+import ./puzzles { Names, Puzzle }
 
 pub type DeckSize = Int where 1 <= it <= 200
 
@@ -123,7 +124,7 @@ fn deal(offered: [Puzzle], request: Request, seed: Int) -> List<Puzzle> {
     }
 
     pile = left.filter(puzzle => puzzle.answer.size == moves)
-    if puzzles.pick(least_used(pile, dealt), edit rng) is some(puzzle) {
+    if offers.pick(least_used(pile, dealt), edit rng) is some(puzzle) {
       left.retain(other => other.names() != puzzle.names())
       dealt.push(puzzle)
     }

@@ -1,6 +1,6 @@
 type MoveCount = Int where 3 <= it <= 8
 
-fn four_coins() -> List<Puzzle> { puzzles.on_offer(4, 8, 200) }
+fn four_coins() -> List<Puzzle> { offers.find_all(4, 8, 200) }
 
 fn any_of(size: DeckSize) -> Request { Request { size, moves: MoveRange {}, done: Set() } }
 
@@ -42,12 +42,12 @@ test "a puzzle that's offered twice is dealt once, and an empty offer makes an e
 
 test "a puzzle that's done doesn't rule out itself backward" {
   request = Request { ..any_of(200), done: Set.of([Names { start: "Bowl", goal: "Crescent" }]) }
-  deck = titles(choose(puzzles.on_offer(5, 3, 200), request, 1))
+  deck = titles(choose(offers.find_all(5, 3, 200), request, 1))
   expect deck.has("Crescent to Bowl") and not deck.has("Bowl to Crescent")
 }
 
 test "the seed decides among the least used, and favors surprise" {
-  offered = puzzles.on_offer(5, 8, 200)
+  offered = offers.find_all(5, 8, 200)
   expect choose(offered, any_of(9), 1) == choose(offered, any_of(9), 1)
   expect choose(offered, any_of(9), 1) != choose(offered, any_of(9), 2)
 
@@ -83,7 +83,7 @@ test "a named puzzle that's done, out of range or not on offer is refused" {
 }
 
 test "every puzzle is the same when it's named as when it's dealt by chance" {
-  offered = puzzles.on_offer(each(4, 5, 6), 8, 200)
+  offered = offers.find_all(each(4, 5, 6), 8, 200)
   for puzzle in choose(offered, any_of(200), 1) {
     expect choose(offered, Request { ..any_of(1), named: Set.of([puzzle.names()]) }, 2) == [puzzle]
   }
@@ -130,7 +130,7 @@ test "any request is dealt named puzzles first, then each move count in turn, le
   seed: Int,
 ) {
   set_time_limit(120s)
-  offered = puzzles.on_offer(each(5, 6), 8, 60)
+  offered = offers.find_all(each(5, 6), 8, 60)
   request = Request {
     size,
     moves: MoveRange { fewest: min(a, b), most: max(a, b) },
@@ -149,7 +149,7 @@ test "any request is dealt named puzzles first, then each move count in turn, le
 }
 
 test "the five move counts of six coins take turns, and each deals its least used shapes" {
-  offered = puzzles.on_offer(6, 8)
+  offered = offers.find_all(6, 8)
   expect Set.of(offered.map(puzzle => puzzle.answer.size)).size == 5
   for size in [1, 4, 30, 200] {
     for moves in [

@@ -6,8 +6,8 @@ import ./done
 import ./file_names { DeckLabel }
 import ./listing
 import ./named { TypedTitles }
+import ./offers
 import ./pages
-import ./puzzles
 import ./shapes { CoinCount }
 import ./sheet
 
@@ -65,7 +65,7 @@ fn make_deck(options: Options, folder: Path) {
 
   (coins, seed) = (options.coins, options.seed)
   (request, typed) = read_request(options)
-  offered = puzzles.on_offer(coins, request.moves.most)
+  offered = offers.find_all(coins, request.moves.most)
   chosen = deck.choose(offered, request, seed) catch e { fail named.refusal(e, request, typed) }
   if chosen.is_empty() { fail NoPuzzles {} }
 

@@ -1,29 +1,9 @@
-// Picks pairs of shapes that are surprisingly many moves apart.
-import cores
-import random
+// A puzzle, whose answer is proved to be legal and as short as any.
 import ./grid { Cell }
 import ./moves { Move }
-import ./patterns { Pattern }
 import ./plane { Point, are_distinct, points }
 import ./rules { Game, can_make, is_answer, needs_at_least }
-import ./search
-import ./shapes { CoinCount, Shape }
-
-// An answer card has room for this many moves, and the finished shape.
-pub const max_moves = 8
-
-const min_surprise = 2
-
-// A puzzle has at least one coin out of place.
-pub const min_moves = 1 + min_surprise
-
-// How many arrangements have their moves tried, from each start. This is a count and not a time, so
-// that a seed makes the same puzzles on any machine.
-pub const search_budget = 100_000
-
-// A deck runs even the largest searches. Three of those at once take about as much memory as the
-// four that a sheet runs.
-const searches_at_once = 3
+import ./shapes { Shape }
 
 pub type Puzzle {
   pub readonly start: Shape,
@@ -86,7 +66,7 @@ fn solves(answer: [Move], start: [Cell], goal: [Cell]) -> Bool {
 }
 
 // The search stops at the goal or its mirror image, whichever is nearer. The card shows that one.
-fn Puzzle.new(start: Shape, goal: Shape, take answer: List<Move>) -> Puzzle {
+pub fn Puzzle.new(start: Shape, goal: Shape, take answer: List<Move>) -> Puzzle {
   proved require needs_at_least(points(start.coins), points(goal.coins), answer.size)
 
   mirrored = grid.mirror_image(goal.coins)
@@ -108,39 +88,4 @@ fn Puzzle.new(start: Shape, goal: Shape, take answer: List<Move>) -> Puzzle {
 // How many coins would have to move if they could be lifted, which is how hard the puzzle looks.
 pub fn Puzzle.out_of_place(self) -> Int {
   @start.coins.size - grid.best_overlap(@start.coins, @goal.coins)
-}
-
-fn Puzzle.surprise(self) -> Int { @answer.size - @out_of_place() }
-
-pub fn surprising_from(
-  start: Shape,
-  goals: [Shape],
-  budget: Int,
-  most_moves: Int = max_moves,
-) -> List<Puzzle> {
-  explored = search.explore(Pattern.of(start.coins), most_moves, budget)
-  goals.filter_map(goal => {
-    puzzle = Puzzle(start, goal, try explored.answer(start.coins, Pattern.of(goal.coins)))
-    if puzzle.surprise() >= min_surprise { puzzle } else { none }
-  })
-}
-
-// Every puzzle that a sheet of these coins could offer, up to a number of moves.
-pub fn on_offer(count: CoinCount, most_moves: Int, budget: Int = search_budget) -> List<Puzzle> {
-  gallery = shapes.with_coins(count)
-  var found = List<Puzzle>()
-  for starts in gallery.chunks(searches_at_once) {
-    for choices in cores.map(starts, start => surprising_from(start, gallery, budget, most_moves)) {
-      found.extend(choices)
-    }
-  }
-
-  found
-}
-
-// Each extra move of surprise makes a puzzle three times as likely.
-pub fn pick(choices: [Puzzle], edit rng: random.Rng) -> Puzzle? {
-  claim if result is some(puzzle) { choices.has(puzzle) }
-
-  choices[try rng.weighted(choices.map(puzzle => F64(3.pow(puzzle.surprise()))))]
 }

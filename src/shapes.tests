@@ -1,5 +1,9 @@
 import ./patterns { Pattern }
 
+pub fn shape_called(count: CoinCount, name: Str) -> Shape {
+  with_coins(count).first_where(shape => shape.name == name) else panic("no such shape")
+}
+
 expect all[1] == Shape { name: "Boot", coins: [Cell(2, 0), Cell(0, 1), Cell(1, 1), Cell(2, 1)] }
 
 test "no two shapes of one size share a name or a pattern" {

@@ -1,13 +1,14 @@
 // Chooses a sheet: the one page of puzzles that a run makes when it isn't asked for a deck.
 import cores
 import random
-import ./puzzles { Puzzle, pick, surprising_from }
+import ./offers { pick, search_budget, surprising_from }
+import ./puzzles { Puzzle }
 import ./shapes { CoinCount }
 
 pub const size = 4
 
 // A sheet's puzzles, with the shortest first.
-pub fn choose(count: CoinCount, seed: Int, budget: Int = puzzles.search_budget) -> List<Puzzle> {
+pub fn choose(count: CoinCount, seed: Int, budget: Int = search_budget) -> List<Puzzle> {
   var rng = random.new(seed), gallery = shapes.with_coins(count)
   rng.shuffle(edit gallery)
 

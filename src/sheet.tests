@@ -54,7 +54,7 @@ test "the seed decides the puzzles" {
 
 test "the puzzles on offer are just those that sheets have" {
   count = each(4, 5)
-  offered = puzzles.on_offer(count, puzzles.max_moves, 200)
+  offered = offers.find_all(count, offers.max_moves, 200)
   var seen = List<Puzzle>()
   for seed in 0..120 {
     for puzzle in choose(count, seed, 200) { seen.push_unique(puzzle) }
