@@ -75,16 +75,23 @@ spec fn has_all_named(deck: [Puzzle], named: Set<Names>) -> Bool {
   }
 }
 
+spec fn can_be_met(request: Request, offered: [Puzzle]) -> Bool {
+  every names in request.named { is_available(names, offered, request) }
+}
+
+// What a deck has to be, in whatever order it is.
+spec fn meets(deck: [Puzzle], request: Request, offered: [Puzzle]) -> Bool {
+  has_no_repeat(deck)
+    and has_all_named(deck, request.named)
+    and every puzzle in deck { offered.has(puzzle) and fits(puzzle, request) }
+    and deck.size <= request.size
+    and (deck.size == request.size or has_all_that_fit(deck, offered, request))
+}
+
 // A deck's puzzles, in the order that they're listed.
 pub fn choose(offered: [Puzzle], request: Request, seed: Int) -> List<Puzzle> {
-  claim succeeds == every names in request.named { is_available(names, offered, request) }
-  claim if succeeds {
-    has_no_repeat(result)
-      and has_all_named(result, request.named)
-      and every puzzle in result { offered.has(puzzle) and fits(puzzle, request) }
-      and result.size <= request.size
-      and (result.size == request.size or has_all_that_fit(result, offered, request))
-  }
+  claim succeeds == can_be_met(request, offered)
+  claim if succeeds { meets(result, request, offered) }
 
   var deck = deal(offered, request, seed)
   deck.sort_by(
@@ -95,14 +102,8 @@ pub fn choose(offered: [Puzzle], request: Request, seed: Int) -> List<Puzzle> {
 
 // Deals the named puzzles, and then one from each move count in turn, round and round.
 fn deal(offered: [Puzzle], request: Request, seed: Int) -> List<Puzzle> {
-  claim succeeds == every names in request.named { is_available(names, offered, request) }
-  claim if succeeds {
-    has_no_repeat(result)
-      and has_all_named(result, request.named)
-      and every puzzle in result { offered.has(puzzle) and fits(puzzle, request) }
-      and result.size <= request.size
-      and (result.size == request.size or has_all_that_fit(result, offered, request))
-  }
+  claim succeeds == can_be_met(request, offered)
+  claim if succeeds { meets(result, request, offered) }
 
   var rng = random.new(seed), moves = request.moves.fewest
   var left = offered.filter(puzzle => request.allows(puzzle))
