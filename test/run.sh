@@ -123,6 +123,22 @@ a_pipe_or_a_bad_link_moves_a_deck_on() {
 }
 check a_pipe_or_a_bad_link_moves_a_deck_on
 
+a_link_out_of_the_working_folder_is_refused() {
+  mkdir working elsewhere
+  touch elsewhere/done.txt
+  cd working
+  ln -s ../elsewhere folder
+  ln -s ../elsewhere/done.txt list
+  for option in '--out folder' '--done list'; do
+    status=0
+    "$PROGRAM" 4 1 $option 2> why.txt || status=$?
+    test $status -eq 1
+    grep -q 'access is denied' why.txt
+  done
+  test "$(ls -A ../elsewhere)" = done.txt
+}
+check a_link_out_of_the_working_folder_is_refused
+
 # It's run until no puzzles fit.
 the_readme_recipe_leaves_every_puzzle_on_a_page() {
   touch done.txt
